@@ -1,0 +1,14 @@
+# Notes
+
+## Open questions
+- SPEC.md doesn't say what a "reset" is. Here it's a bus access that the crew names, which either starts the whole sequence over or starts one step's count over. If they mean the controller's reset line, they can name the fetch of its reset vector.
+- SPEC.md doesn't say what happens when one access is both a hit and a reset. Here the reset wins, and the access isn't counted, not even by the first step.
+- SPEC.md doesn't say how hard to try before a request "can't be placed". README.md says which placements are searched.
+
+## Rules that must always hold
+1. The trigger fires on exactly the access that my request describes: never earlier, never later, and never on a night when it didn't happen.
+2. My address range is never widened, or narrowed, to make it fit.
+3. If my request can't be placed, I get no settings, and I'm told which resource ran out.
+4. Steps that watch the same thing, or count to the same number, share the hardware for it.
+5. The register writes that I'm given are the whole trigger. A unit that's loaded from them alone does the same thing.
+6. The capture is the accesses around the trigger, however the night's activity was cut into batches.
