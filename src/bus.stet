@@ -1,0 +1,18 @@
+// What the trace unit can see of the controller.
+
+pub type Kind = read | write | fetch
+
+// One cycle of the controller's bus.
+pub data Access { kind: Kind, address: u32, value: u32 }
+
+// The two sets of bus lines that can be compared with something.
+internal type Lines = address | data
+
+internal const all_bits: u32 = 0xffff_ffff
+
+internal fn Access.on(self, lines: Lines) -> u32 {
+  match lines {
+    :address => @address
+    :data => @value
+  }
+}
