@@ -6,9 +6,12 @@ pub module
 import ./src/bus
 import ./src/invalid
 import ./src/pattern
+import ./src/request
 
 pub type Access = bus.Access
 pub type Kind = bus.Kind
 
 pub type Pattern = pattern.Pattern
+pub type Step = request.Step
+pub type Request = request.Request
 pub type Invalid = invalid.Invalid

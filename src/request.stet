@@ -1,0 +1,92 @@
+// A request is a sequence of steps. This module says what one means, without any thought for the
+// trace unit, so it's the reference that the compiled trigger has to agree with.
+
+import ./bus { Access }
+import ./invalid { Invalid }
+import ./pattern { Pattern }
+
+// What one access does to the step that's being waited for.
+internal type Action = ignore | count | recount | reset
+
+// Waits for some number of hits. Other accesses may come between them.
+pub type Step {
+  internal readonly hits: List<Pattern>,
+  internal readonly repeats: u32 = 1,
+  internal readonly recounts: List<Pattern> = [],
+  internal readonly resets: List<Pattern> = [],
+} where repeats >= 1
+
+pub fn Step.on(take hit: Pattern) -> Step { Step { hits: [hit] } }
+
+// An access that matches several of a step's patterns is still one hit.
+pub fn Step.or_on(take self, take hit: Pattern) -> Step {
+  @hits.push(hit)
+  self
+}
+
+pub fn Step.times(take self, repeats: u32) -> Step fails Invalid {
+  if repeats == 0 { fail :zero_repeats }
+  @repeats = repeats
+  self
+}
+
+// While this step is waited for, the pattern makes it forget its hits. Earlier steps stay done.
+pub fn Step.recount_on(take self, take pattern: Pattern) -> Step {
+  @recounts.push(pattern)
+  self
+}
+
+// While this step is waited for, the pattern starts the whole request over.
+pub fn Step.reset_on(take self, take pattern: Pattern) -> Step {
+  @resets.push(pattern)
+  self
+}
+
+pub type Request {
+  internal readonly steps: List<Step>,
+  internal readonly resets: List<Pattern> = [],
+} where steps.size >= 1
+
+pub fn Request.new(take first: Step) -> Request { Request { steps: [first] } }
+
+// The access that finishes one step is never also a hit of the next.
+pub fn Request.then(take self, take next: Step) -> Request {
+  @steps.push(next)
+  self
+}
+
+// The pattern starts the request over during any step, including those that are added later.
+pub fn Request.reset_on(take self, take pattern: Pattern) -> Request {
+  @resets.push(pattern)
+  self
+}
+
+// Returns the position of the access that finishes the last step, or none if no access does.
+pub fn Request.evaluate(self, activity: [Access]) -> Int? {
+  var step = 0, hits = 0
+  for position, access in activity {
+    match @action(step, access) {
+      :ignore => {}
+      :reset => (step, hits) = (0, 0)
+      :recount => hits = 0
+      :count => {
+        hits += 1
+        if hits == @steps[step].repeats { (step, hits) = (step + 1, 0) }
+        if step == @steps.size { return position }
+      }
+    }
+  }
+
+  none
+}
+
+internal fn Request.action(self, step: Int, access: Access) -> Action {
+  current = @steps[step]
+  if any_matches(@resets, access) or any_matches(current.resets, access) { return :reset }
+  if any_matches(current.recounts, access) { return :recount }
+  if any_matches(current.hits, access) { :count } else { :ignore }
+}
+
+fn any_matches(patterns: [Pattern], access: Access) -> Bool {
+  patterns.any(pattern => pattern.matches(access))
+}

@@ -1,0 +1,49 @@
+import ./letters { activity, letter, on }
+
+test "it fires on the last of the repeats" {
+  request = Request(on('a').times(3))
+  expect request.evaluate(activity("a.a..a.a")) == 5
+  expect request.evaluate(activity("a.a..")) is none
+  expect request.evaluate([]) is none
+}
+
+test "steps happen in order, and each takes its own accesses" {
+  expect Request(on('a')).then(on('b')).evaluate(activity("bba.b")) == 4
+  expect Request(on('a')).then(on('a').times(2)).evaluate(activity("aaaa")) == 2
+}
+
+test "any alternative is a hit, and an access that matches two is one hit" {
+  step = on('a').or_on(Pattern.writes().in_range('a', 'b')).times(3)
+  expect Request(step).evaluate(activity("acbca")) == 4
+}
+
+test "a request's reset forgets the steps and the hits" {
+  request = Request(on('a').times(2)).reset_on(letter('r')).then(on('b').times(2))
+  expect request.evaluate(activity("arabb")) is none
+  expect request.evaluate(activity("aabrbbaabb")) == 9
+}
+
+test "a step's reset applies only during that step" {
+  request = Request(on('a')).then(on('b').reset_on(letter('r'))).then(on('c'))
+  expect request.evaluate(activity("arbc")) is none
+  expect request.evaluate(activity("abrc")) == 3
+}
+
+test "a recount forgets the step's hits, and keeps the earlier steps" {
+  request = Request(on('a')).then(on('b').times(3).recount_on(letter('k')))
+  expect request.evaluate(activity("abbkbbkbbb")) == 9
+}
+
+test "a reset beats a recount, which beats a hit" {
+  a_to_c = Step.on(Pattern.writes().in_range('a', 'c')).times(2)
+  request = Request(on('s')).then(a_to_c.recount_on(letter('b')).recount_on(letter('c')))
+  expect request.evaluate(activity("sabaa")) == 4
+  expect request.reset_on(letter('c')).evaluate(activity("sacaa")) is none
+}
+
+test "the access that resets isn't a hit of the first step" {
+  request = Request(on('a')).then(on('b').reset_on(letter('a')))
+  expect request.evaluate(activity("aab")) is none
+}
+
+expect on('a').times(0) fails :zero_repeats
