@@ -1,12 +1,10 @@
 // A request is a sequence of steps. This module says what one means, without any thought for the
 // trace unit, so it's the reference that the compiled trigger has to agree with.
 
+import ./action { Action }
 import ./bus { Access }
 import ./invalid { Invalid }
 import ./pattern { Pattern }
-
-// What one access does to the step that's being waited for.
-internal type Action = ignore | count | recount | reset
 
 // Waits for some number of hits. Other accesses may come between them.
 pub type Step {

@@ -1,0 +1,158 @@
+// The trace unit's registers, and what the unit does with them. Every value of every register has
+// a meaning, and a unit whose registers are all zero never fires.
+
+import ./action { Action }
+import ./bus { Access, Kind, Lines }
+
+internal const comparator_count = 8
+internal const counter_count = 2
+internal const state_count = 8
+
+// A counter has 16 bits, which hold one less than the number of hits.
+internal const max_counter_hits = 65_536
+
+internal type ComparatorId = Int where 0 <= it < comparator_count
+internal type CounterId = Int where 0 <= it < counter_count
+internal type StateId = Int where 0 <= it < state_count
+internal type CounterHits = Int where 1 <= it <= max_counter_hits
+
+// Where each bank of registers starts, in words.
+const counter_bank = 4
+const state_bank = 8
+const source_bank = 16
+const mask_bank = 24
+const value_bank = 32
+const action_bank = 128
+const register_count = action_bank + state_count * 3 * words_per_table
+
+// A table has an action of two bits for each of the 256 combinations of comparator outputs.
+const words_per_table = 16
+
+// The fields of a SOURCE register.
+const enable_bit: u32 = 0x1
+const data_bit: u32 = 0x2
+
+// The fields of a STATE register.
+const next_shift = 0
+const recount_shift = 4
+const counter_shift = 8
+const counted_bit: u32 = 0x200
+const fire_bit: u32 = 0x1000
+
+internal data Comparator { lines: Lines, mask: u32, value: u32 }
+
+internal fn Comparator.matches(self, access: Access) -> Bool {
+  (access.on(@lines) & @mask) == @value
+}
+
+// A state is left on its last hit, which is its first if it has no counter. Then the unit fires,
+// or else it goes to `next`.
+internal data State { counter: CounterId?, next: StateId, recount: StateId, fires: Bool }
+
+pub type Settings { registers: [u32; register_count] }
+
+Settings is Equal
+
+internal fn Settings.cleared() -> Settings { Settings { registers: [0; register_count] } }
+
+// Returns none if the comparator is switched off.
+internal fn Settings.comparator(self, id: ComparatorId) -> Comparator? {
+  source = @registers[source_bank + id]
+  if (source & enable_bit) == 0 { return none }
+  lines: Lines = if (source & data_bit) == 0 { :address } else { :data }
+  Comparator { lines, mask: @registers[mask_bank + id], value: @registers[value_bank + id] }
+}
+
+internal fn Settings.set_comparator(edit self, id: ComparatorId, comparator: Comparator) {
+  @registers[source_bank + id] = enable_bit | (if comparator.lines is :data { data_bit } else { 0 })
+  @registers[mask_bank + id] = comparator.mask
+  @registers[value_bank + id] = comparator.value
+}
+
+internal fn Settings.counter(self, id: CounterId) -> CounterHits {
+  Int(@registers[counter_bank + id] & 0xffff) + 1
+}
+
+internal fn Settings.set_counter(edit self, id: CounterId, hits: CounterHits) {
+  @registers[counter_bank + id] = u32(hits - 1)
+}
+
+internal fn Settings.state(self, id: StateId) -> State {
+  word = @registers[state_bank + id]
+  State {
+    counter: if (word & counted_bit) == 0 { none } else { Int((word >> counter_shift) & 1) },
+    next: Int((word >> next_shift) & 7),
+    recount: Int((word >> recount_shift) & 7),
+    fires: (word & fire_bit) != 0,
+  }
+}
+
+internal fn Settings.set_state(edit self, id: StateId, state: State) {
+  var word = (u32(state.next) << next_shift) | (u32(state.recount) << recount_shift)
+  if state.counter is some(counter) { word |= counted_bit | (u32(counter) << counter_shift) }
+  if state.fires { word |= fire_bit }
+  @registers[state_bank + id] = word
+}
+
+// How many hits it takes to leave a state.
+internal fn Settings.hits_needed(self, id: StateId) -> CounterHits {
+  if @state(id).counter is some(counter) { @counter(counter) } else { 1 }
+}
+
+// Bit n of `outputs` says whether comparator n matched.
+internal fn Settings.table_entry(self, state: StateId, kind: Kind, outputs: u8) -> Action {
+  (index, shift) = entry_place(state, kind, outputs)
+  Action.all[Int((@registers[index] >> shift) & 3)]
+}
+
+internal fn Settings.set_table_entry(
+  edit self,
+  state: StateId,
+  kind: Kind,
+  outputs: u8,
+  action: Action,
+) {
+  (index, shift) = entry_place(state, kind, outputs)
+  @registers[index] = (@registers[index] & ~(u32(3) << shift)) | (u32(Int(action)) << shift)
+}
+
+fn entry_place(state: StateId, kind: Kind, outputs: u8) -> (Int, Int) {
+  start = action_bank + (state * 3 + Int(kind)) * words_per_table
+  (start + Int(outputs) / 16, Int(outputs) % 16 * 2)
+}
+
+internal fn Settings.outputs(self, access: Access) -> u8 {
+  var outputs: u8 = 0
+  for id in 0..comparator_count {
+    if @comparator(id) is some(comparator) and comparator.matches(access) { outputs |= u8(1) << id }
+  }
+
+  outputs
+}
+
+internal fn Settings.action(self, state: StateId, access: Access) -> Action {
+  @table_entry(state, access.kind, @outputs(access))
+}
+
+// Returns the position of the access on which a unit with these settings fires. This is the unit's
+// definition, and is written to be plain. Every move to a state, even the same one, starts its
+// counter again, which is why states can share a counter.
+internal fn Settings.evaluate(self, activity: [Access]) -> Int? {
+  var state: StateId = 0, hits = 0
+  for position, access in activity {
+    match @action(state, access) {
+      :ignore => {}
+      :reset => (state, hits) = (0, 0)
+      :recount => (state, hits) = (@state(state).recount, 0)
+      :count => {
+        hits += 1
+        if hits == @hits_needed(state) {
+          if @state(state).fires { return position }
+          (state, hits) = (@state(state).next, 0)
+        }
+      }
+    }
+  }
+
+  none
+}
