@@ -7,6 +7,7 @@ import ./src/bus
 import ./src/invalid
 import ./src/pattern
 import ./src/request
+import ./src/settings
 
 pub type Access = bus.Access
 pub type Kind = bus.Kind
@@ -15,3 +16,7 @@ pub type Pattern = pattern.Pattern
 pub type Step = request.Step
 pub type Request = request.Request
 pub type Invalid = invalid.Invalid
+
+pub type Settings = settings.Settings
+pub type Write = settings.Write
+pub type BadWrite = settings.BadWrite

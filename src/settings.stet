@@ -1,6 +1,8 @@
 // The trace unit's registers, and what the unit does with them. Every value of every register has
 // a meaning, and a unit whose registers are all zero never fires.
 
+part writes
+
 import ./action { Action }
 import ./bus { Access, Kind, Lines }
 

@@ -58,3 +58,48 @@ test "the unit follows its tables" {
   expect settings.evaluate(activity("abbrbbb")) is none
   expect settings.evaluate(activity("abbrabbb")) == 7
 }
+
+test "the listing names each register that's written" {
+  expect set_by_hand().listing() == """
+    0x000  0x00000001  CLEAR
+    0x014  0x00000002  COUNTER[1]
+    0x020  0x00000005  STATE[0]
+    0x034  0x00001350  STATE[5]
+    0x040  0x00000001  SOURCE[0]
+    0x044  0x00000001  SOURCE[1]
+    0x048  0x00000001  SOURCE[2]
+    0x05c  0x00000001  SOURCE[7]
+    0x060  0x000000ff  MASK[0]
+    0x064  0x000000fe  MASK[1]
+    0x068  0x000000ff  MASK[2]
+    0x07c  0x000000ff  MASK[7]
+    0x080  0x00000061  VALUE[0]
+    0x084  0x00000062  VALUE[1]
+    0x088  0x0000006b  VALUE[2]
+    0x09c  0x00000072  VALUE[7]
+    0x240  0x00000004  ACTION[0][write][0]
+    0x600  0x00000210  ACTION[5][write][0]
+    0x620  0x00000003  ACTION[5][write][8]
+
+    """
+}
+
+test "the writes replace whatever the unit held" (state: State, comparator: Comparator) {
+  var earlier = Settings.cleared()
+  earlier.set_state(7, state)
+  earlier.set_comparator(6, comparator)
+  earlier.set_counter(0, max_counter_hits)
+  earlier.set_table_entry(7, :fetch, 255, :reset)
+  expect Settings.from_writes(earlier.writes()) == earlier
+  expect Settings.from_writes(earlier.writes() + set_by_hand().writes()) == set_by_hand()
+}
+
+test "a write to no register is rejected" {
+  write = Write { offset: each(0x011, 0x018, 0x0a0, 0x1fc, 0x800, 0xffff_fffc), value: 0 }
+  expect Settings.from_writes([write]) fails :no_register(_)
+}
+
+test "a write of reserved bits is rejected" {
+  write = Write { offset: each(0x000, 0x010, 0x020, 0x040), value: 0x1_0000 }
+  expect Settings.from_writes([write]) fails :reserved_bits(_)
+}
