@@ -4,7 +4,7 @@
 import ./action { Action }
 import ./bus { Access }
 import ./invalid { Invalid }
-import ./pattern { Pattern }
+import ./pattern { Check, Pattern }
 
 // Waits for some number of hits. Other accesses may come between them.
 pub type Step {
@@ -83,6 +83,12 @@ internal fn Request.action(self, step: Int, access: Access) -> Action {
   if any_matches(@resets, access) or any_matches(current.resets, access) { return :reset }
   if any_matches(current.recounts, access) { return :recount }
   if any_matches(current.hits, access) { :count } else { :ignore }
+}
+
+// Every check that `action` can make.
+internal fn Request.checks(self) -> List<Check> {
+  patterns = @resets + @steps.flat_map(step => step.hits + step.recounts + step.resets)
+  patterns.flat_map(pattern => pattern.checks)
 }
 
 fn any_matches(patterns: [Pattern], access: Access) -> Bool {
