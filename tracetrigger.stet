@@ -4,8 +4,10 @@
 pub module
 
 import ./src/bus
+import ./src/compiler
 import ./src/invalid
 import ./src/pattern
+import ./src/refusal
 import ./src/request
 import ./src/settings
 
@@ -20,3 +22,7 @@ pub type Invalid = invalid.Invalid
 pub type Settings = settings.Settings
 pub type Write = settings.Write
 pub type BadWrite = settings.BadWrite
+pub type Refusal = refusal.Refusal
+
+// Returns settings that fire on exactly the access that `request.evaluate` finds, in any activity.
+pub fn compile(request: Request) -> Settings fails Refusal { compiler.compile(request) }

@@ -30,7 +30,8 @@ fn aligned_blocks(runs: [Run]) -> List<Block> {
 
 // `runs` are those that overlap the part.
 fn survey(runs: [Run], start: Int, span: Int) -> Part {
-  max_depth 33
+  require span >= 1
+  decreases span
 
   if runs.size == 1 {
     return Part { cheapest: Set.of([runs[0].class]), halves: :uniform }
@@ -45,8 +46,6 @@ fn survey(runs: [Run], start: Int, span: Int) -> Part {
 }
 
 fn choose(part: Part, start: Int, span: Int, inherited: Int, edit blocks: List<Block>) {
-  max_depth 33
-
   class = if part.cheapest.has(inherited) { inherited } else { part.cheapest.key_at(0) }
   if class != inherited {
     blocks.push(Block { mask: u32(space - span), value: u32(start), span, class })

@@ -13,7 +13,7 @@ internal data Counters { first: Int, second: Int }
 
 internal data Plan { counters: Counters, splits: List<Split> }
 
-fn Plan.states(self) -> Int { @splits.sum(split => split.states()) }
+internal fn Plan.states(self) -> Int { @splits.sum(split => split.states()) }
 
 // Returns a plan with the fewest states, or none if no setting of the counters fits.
 internal fn plan_counters(repeats: [Int], states: Int, max_hits: Int) -> Plan? {

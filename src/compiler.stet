@@ -1,0 +1,72 @@
+// Places a request on the trace unit.
+
+import ./comparators { comparators_for }
+import ./counters { Plan, plan_counters }
+import ./coverage { Coverage }
+import ./refusal { Refusal }
+import ./request { Request }
+import ./settings { CounterId, Settings, State, comparator_count, max_counter_hits, state_count }
+
+// If several resources run out, the refusal names the first of states, counters and comparators.
+pub fn compile(request: Request) -> Settings fails Refusal {
+  plan = plan_for(request)
+  comparators = comparators_for(request)
+  if comparators.size > comparator_count { fail :comparators(comparators.size) }
+
+  var settings = Settings.cleared()
+  for id, comparator in comparators { settings.set_comparator(id, comparator) }
+  steps = set_states(edit settings, plan)
+  fill_tables(edit settings, request, steps)
+  settings
+}
+
+fn plan_for(request: Request) -> Plan {
+  repeats = request.steps.map(step => Int(step.repeats))
+
+  // It would need this many states however many counters there were.
+  fewest_states = repeats.sum(hits => hits.ceil_div(max_counter_hits))
+  if fewest_states > state_count { fail Refusal.states(fewest_states) }
+
+  plan_counters(repeats, state_count, max_counter_hits) else fail Refusal.counters
+}
+
+// Chains the states in order, and returns the step that each one belongs to.
+fn set_states(edit settings: Settings, plan: Plan) -> List<Int> {
+  settings.set_counter(0, plan.counters.first)
+  settings.set_counter(1, plan.counters.second)
+
+  var steps = List<Int>()
+  for step, split in plan.splits {
+    recount = steps.size
+    counters = List<CounterId?>.filled(split.firsts, 0)
+      + List<CounterId?>.filled(split.seconds, 1)
+      + List<CounterId?>.filled(split.singles, none)
+    for counter in counters {
+      id = steps.size
+      fires = id == plan.states() - 1
+      settings.set_state(id, State {
+        counter,
+        next: if fires { 0 } else { id + 1 },
+        recount,
+        fires,
+      })
+
+      steps.push(step)
+    }
+  }
+
+  steps
+}
+
+// Shows the comparators every sort of access, and records what the request does with it.
+fn fill_tables(edit settings: Settings, request: Request, steps: [Int]) {
+  coverage = Coverage(request, settings)
+  for address in coverage.addresses {
+    for access in coverage.accesses_at(address) {
+      outputs = settings.outputs(access)
+      for state, step in steps {
+        settings.set_table_entry(state, access.kind, outputs, request.action(step, access))
+      }
+    }
+  }
+}

@@ -1,0 +1,17 @@
+import ./settings { comparator_count, counter_count, state_count }
+
+// The resource that ran out, and how many of it the request needs where that's known.
+pub type Refusal = comparators(Int) | counters | states(Int)
+
+Refusal is Shown {
+  fn text(self) -> Text {
+    match self {
+      :comparators(needed) =>
+        "out of comparators: the request needs {needed}, and the unit has {comparator_count}"
+      :counters =>
+        "out of counters: the unit's {counter_count} and its spare states can't make these counts"
+      :states(needed) =>
+        "out of states: the request needs at least {needed}, and the unit has {state_count}"
+    }
+  }
+}
