@@ -139,7 +139,7 @@ internal fn Settings.action(self, state: StateId, access: Access) -> Action {
 // Returns the position of the access on which a unit with these settings fires. This is the unit's
 // definition, and is written to be plain. Every move to a state, even the same one, starts its
 // counter again, which is why states can share a counter.
-internal fn Settings.evaluate(self, activity: [Access]) -> Int? {
+pub fn Settings.evaluate(self, activity: [Access]) -> Int? {
   var state: StateId = 0, hits = 0
   for position, access in activity {
     match @action(state, access) {

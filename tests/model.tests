@@ -1,0 +1,213 @@
+// Compares the package with a model that's written from the README's words. The model has its own
+// description of a request, and calls nothing of the package's.
+
+import random { Rng }
+import tracetrigger { Access, Kind, Pattern, Request, Step, compile }
+
+type Kinds = reads | writes | reads_and_writes | fetches | accesses
+
+type Clause =
+  | at(u32)
+  | in_range(u32, u32)
+  | outside_range(u32, u32)
+  | with_value(u32)
+  | without_value(u32)
+  | with_value_in(u32, u32)
+  | with_value_outside(u32, u32)
+  | with_bits(u32, u32)
+  | without_bits(u32, u32)
+
+data Event { kinds: Kinds, clauses: List<Clause> }
+data Wait { hits: List<Event>, times: u32, recounts: List<Event>, resets: List<Event> }
+data Story { waits: List<Wait>, resets: List<Event> }
+
+fn Event.happens(self, access: Access) -> Bool {
+  Access { kind, address, value } = access
+  is_of_kind = match @kinds {
+    :reads => kind is :read
+    :writes => kind is :write
+    :reads_and_writes => kind is not :fetch
+    :fetches => kind is :fetch
+    :accesses => true
+  }
+
+  is_of_kind and @clauses.all(clause => match clause {
+    :at(wanted) => address == wanted
+    :in_range(low, high) => low <= address <= high
+    :outside_range(low, high) => address < low or address > high
+    :with_value(wanted) => value == wanted
+    :without_value(unwanted) => value != unwanted
+    :with_value_in(low, high) => low <= value <= high
+    :with_value_outside(low, high) => value < low or value > high
+    :with_bits(bits, mask) => ((value ^ bits) & mask) == 0
+    :without_bits(bits, mask) => ((value ^ bits) & mask) != 0
+  })
+}
+
+// Keeps no counts. It lists the hits so far by their step, and looks at that list each time.
+fn Story.ends_at(self, activity: [Access]) -> Int? {
+  var hits = List<Int>()
+  for position, access in activity {
+    var step = 0
+    while hits.count(hit => hit == step) == @waits[step].times { step += 1 }
+    wait = @waits[step]
+
+    if (@resets + wait.resets).any(event => event.happens(access)) {
+      hits.clear()
+    } else if wait.recounts.any(event => event.happens(access)) {
+      hits.retain(hit => hit != step)
+    } else if wait.hits.any(event => event.happens(access)) {
+      hits.push(step)
+    }
+
+    if hits.size == @waits.sum(each_wait => Int(each_wait.times)) { return position }
+  }
+
+  none
+}
+
+fn Event.pattern(self) -> Pattern {
+  var pattern = match @kinds {
+    :reads => Pattern.reads()
+    :writes => Pattern.writes()
+    :reads_and_writes => Pattern.reads_and_writes()
+    :fetches => Pattern.fetches()
+    :accesses => Pattern.accesses()
+  }
+
+  for clause in @clauses {
+    pattern = match clause {
+      :at(address) => pattern.at(address)
+      :in_range(low, high) => pattern.in_range(low, high)
+      :outside_range(low, high) => pattern.outside_range(low, high)
+      :with_value(value) => pattern.with_value(value)
+      :without_value(value) => pattern.without_value(value)
+      :with_value_in(low, high) => pattern.with_value_in(low, high)
+      :with_value_outside(low, high) => pattern.with_value_outside(low, high)
+      :with_bits(bits, mask) => pattern.with_bits(bits, mask)
+      :without_bits(bits, mask) => pattern.without_bits(bits, mask)
+    }
+  }
+
+  pattern
+}
+
+fn Wait.step(self) -> Step {
+  var step = Step.on(@hits[0].pattern()).times(@times)
+  for event in @hits[1..] { step = step.or_on(event.pattern()) }
+  for event in @recounts { step = step.recount_on(event.pattern()) }
+  for event in @resets { step = step.reset_on(event.pattern()) }
+  step
+}
+
+fn Story.request(self) -> Request {
+  var request = Request.new(@waits[0].step())
+  for event in @resets { request = request.reset_on(event.pattern()) }
+  for wait in @waits[1..] { request = request.then(wait.step()) }
+  request
+}
+
+// Draws words from eight neighboring cells, so that patterns overlap and accesses hit them. The
+// cells are of any size, and may be at either end of the 32-bit space.
+type Dice { rng: Rng, base: u32, cell: u32 }
+
+fn Dice.new(seed: u64) -> Dice {
+  var rng = random.new(seed)
+  cell = u32(1) << (if rng.chance(0.5) { 0 } else { rng.below(29) })
+  bases = [0, all_ones, u32.wrap(rng.next())]
+  base = bases[rng.below(3)] & ~(cell * 8 - 1)
+  Dice { rng, base, cell }
+}
+
+const all_ones: u32 = 0xffff_ffff
+
+fn Dice.cell_start(edit self) -> u32 { @base + @cell * u32(@rng.below(8)) }
+
+fn Dice.word(edit self) -> u32 {
+  start = @cell_start()
+  match @rng.below(8) {
+    0 => start -% 1
+    1 => start +% @cell
+    2 => start ^ (u32(1) << @rng.below(32))
+    else => start
+  }
+}
+
+fn Dice.clause(edit self) -> Clause {
+  (a, b) = (@cell_start(), @cell_start())
+  (low, high) = (min(a, b), max(a, b) + (@cell - 1))
+  mask = @cell * u32(@rng.below(8))
+  clauses: List<Clause> = [
+    :at(a),
+    :in_range(low, high),
+    :outside_range(low, high),
+    :with_value(a),
+    :without_value(a),
+    :with_value_in(low, high),
+    :with_value_outside(low, high),
+    :with_bits(a & mask, mask),
+    :without_bits(a & mask, mask),
+  ]
+
+  clauses[@rng.below(clauses.size)]
+}
+
+fn Dice.events(edit self, count: Int, clause_count: Int) -> List<Event> {
+  var events = List<Event>()
+  for _ in 0..count {
+    var event = Event { kinds: Kinds.all[@rng.below(5)], clauses: [] }
+    for _ in 0..clause_count { event.clauses.push(@clause()) }
+    events.push(event)
+  }
+
+  events
+}
+
+// Most steps have none, or few stories would ever end.
+fn Dice.interruptions(edit self) -> List<Event> {
+  count = Int(@rng.chance(0.25))
+  @events(count, 2)
+}
+
+fn Dice.story(edit self) -> Story {
+  var story = Story { waits: [], resets: @interruptions() }
+  for _ in 0..1 + @rng.below(4) {
+    (count, clause_count, times) = (1 + @rng.below(2), @rng.below(3), u32(1 + @rng.below(6)))
+    hits = @events(count, clause_count)
+    story.waits.push(Wait { hits, times, recounts: @interruptions(), resets: @interruptions() })
+  }
+
+  story
+}
+
+fn Dice.activity(edit self) -> List<Access> {
+  var activity = List<Access>()
+  for _ in 0..400 {
+    activity.push(Access { kind: Kind.all[@rng.below(3)], address: @word(), value: @word() })
+  }
+
+  activity
+}
+
+type Ending = refused | quiet | fired
+
+fn compare(seed: u64) -> Ending {
+  var dice = Dice(seed)
+  story = dice.story()
+  activity = dice.activity()
+  request = story.request()
+  expected = story.ends_at(activity)
+  expect request.evaluate(activity) == expected
+
+  settings = compile(request) catch _ { return :refused }
+  expect settings.evaluate(activity) == expected
+  if expected is none { :quiet } else { :fired }
+}
+
+test "the request and its settings both fire where the model does" (seed: u64) { _ = compare(seed) }
+
+test "most of the generated requests fit, and most of those fire" {
+  endings = List.filled_by(300, seed => compare(u64(seed)))
+  expect endings.count(ending => ending is :fired) > 150
+  expect endings.count(ending => ending is :quiet) > 20
+}
