@@ -10,6 +10,7 @@ import ./src/pattern
 import ./src/refusal
 import ./src/request
 import ./src/settings
+import ./src/unit
 
 pub type Access = bus.Access
 pub type Kind = bus.Kind
@@ -23,6 +24,9 @@ pub type Settings = settings.Settings
 pub type Write = settings.Write
 pub type BadWrite = settings.BadWrite
 pub type Refusal = refusal.Refusal
+
+pub type Unit = unit.Unit
+pub type Capture = unit.Capture
 
 // Returns settings that fire on exactly the access that `request.evaluate` finds, in any activity.
 pub fn compile(request: Request) -> Settings fails Refusal { compiler.compile(request) }

@@ -7,13 +7,16 @@ import ./refusal { Refusal }
 import ./request { Request }
 import ./settings { CounterId, Settings, State, comparator_count, max_counter_hits, state_count }
 
-// If several resources run out, the refusal names the first of states, counters and comparators.
+// If several resources run out, the refusal names the first of states, counters, comparators and
+// buffer.
 pub fn compile(request: Request) -> Settings fails Refusal {
   plan = plan_for(request)
   comparators = comparators_for(request)
   if comparators.size > comparator_count { fail :comparators(comparators.size) }
+  kept_after = u8.of(request.kept_after) else fail :buffer(Int(request.kept_after) + 1)
 
   var settings = Settings.cleared()
+  settings.set_kept_after(kept_after)
   for id, comparator in comparators { settings.set_comparator(id, comparator) }
   steps = set_states(edit settings, plan)
   fill_tables(edit settings, request, steps)

@@ -12,6 +12,7 @@ fn sequence(steps: [Step]) -> Request {
 test "capture after this happens three times" {
   expect compile(Request(on('a').times(3))).listing() == """
     0x000  0x00000001  CLEAR
+    0x004  0x00000080  AFTER
     0x010  0x00000002  COUNTER[0]
     0x020  0x00001200  STATE[0]
     0x040  0x00000001  SOURCE[0]
@@ -87,8 +88,14 @@ test "a count that no number of counters would help is refused for states" {
   expect compile(Request(on('a').times(all_bits))) fails :states(65_536)
 }
 
+test "the buffer has to hold the trigger and all that's kept after it" {
+  expect compile(Request(on('a')).keep_after(255)).kept_after() == 255
+  expect compile(Request(on('a')).keep_after(256)) fails :buffer(257)
+}
+
 test "a refusal names its resource" {
   expect "{Refusal.comparators(9)}" == "out of comparators: the request needs 9, and the unit has 8"
+  expect "{Refusal.buffer(257)}".starts_with("out of buffer")
   expect "{Refusal.counters}".starts_with("out of counters")
   expect "{Refusal.states(9)}" == "out of states: the request needs at least 9, and the unit has 8"
 }

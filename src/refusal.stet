@@ -1,7 +1,7 @@
-import ./settings { comparator_count, counter_count, state_count }
+import ./settings { buffer_size, comparator_count, counter_count, state_count }
 
 // The resource that ran out, and how many of it the request needs where that's known.
-pub type Refusal = comparators(Int) | counters | states(Int)
+pub type Refusal = comparators(Int) | counters | states(Int) | buffer(Int)
 
 Refusal is Shown {
   fn text(self) -> Text {
@@ -12,6 +12,8 @@ Refusal is Shown {
         "out of counters: the unit's {counter_count} and its spare states can't make these counts"
       :states(needed) =>
         "out of states: the request needs at least {needed}, and the unit has {state_count}"
+      :buffer(needed) =>
+        "out of buffer: the request keeps {needed} accesses, and the unit holds {buffer_size}"
     }
   }
 }

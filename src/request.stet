@@ -43,6 +43,7 @@ pub fn Step.reset_on(take self, take pattern: Pattern) -> Step {
 pub type Request {
   internal readonly steps: List<Step>,
   internal readonly resets: List<Pattern> = [],
+  internal readonly kept_after: u32 = 128,
 } where steps.size >= 1
 
 pub fn Request.new(take first: Step) -> Request { Request { steps: [first] } }
@@ -56,6 +57,12 @@ pub fn Request.then(take self, take next: Step) -> Request {
 // The pattern starts the request over during any step, including those that are added later.
 pub fn Request.reset_on(take self, take pattern: Pattern) -> Request {
   @resets.push(pattern)
+  self
+}
+
+// How many accesses to capture after the trigger. The rest of the buffer has those before it.
+pub fn Request.keep_after(take self, count: u32) -> Request {
+  @kept_after = count
   self
 }
 

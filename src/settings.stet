@@ -10,6 +10,9 @@ internal const comparator_count = 8
 internal const counter_count = 2
 internal const state_count = 8
 
+// How many accesses the trace buffer holds.
+internal const buffer_size = 256
+
 // A counter has 16 bits, which hold one less than the number of hits.
 internal const max_counter_hits = 65_536
 
@@ -19,6 +22,7 @@ internal type StateId = Int where 0 <= it < state_count
 internal type CounterHits = Int where 1 <= it <= max_counter_hits
 
 // Where each bank of registers starts, in words.
+const after_register = 1
 const counter_bank = 4
 const state_bank = 8
 const source_bank = 16
@@ -56,6 +60,11 @@ pub type Settings { registers: [u32; register_count] }
 Settings is Equal
 
 internal fn Settings.cleared() -> Settings { Settings { registers: [0; register_count] } }
+
+// How many accesses are recorded after the one that fires the trigger.
+internal fn Settings.kept_after(self) -> u8 { u8(@registers[after_register] & 0xff) }
+
+internal fn Settings.set_kept_after(edit self, count: u8) { @registers[after_register] = count }
 
 // Returns none if the comparator is switched off.
 internal fn Settings.comparator(self, id: ComparatorId) -> Comparator? {
@@ -136,25 +145,37 @@ internal fn Settings.action(self, state: StateId, access: Access) -> Action {
   @table_entry(state, access.kind, @outputs(access))
 }
 
-// Returns the position of the access on which a unit with these settings fires. This is the unit's
-// definition, and is written to be plain. Every move to a state, even the same one, starts its
-// counter again, which is why states can share a counter.
-pub fn Settings.evaluate(self, activity: [Access]) -> Int? {
-  var state: StateId = 0, hits = 0
-  for position, access in activity {
-    match @action(state, access) {
-      :ignore => {}
-      :reset => (state, hits) = (0, 0)
-      :recount => (state, hits) = (@state(state).recount, 0)
-      :count => {
-        hits += 1
-        if hits == @hits_needed(state) {
-          if @state(state).fires { return position }
-          (state, hits) = (@state(state).next, 0)
-        }
-      }
+// The state that the unit is in, and the hits that it has counted there.
+internal data Position { state: StateId = 0, hits: Int = 0 }
+
+// Returns where an action takes the unit, or none if it fires. Every move to a state, even the same
+// one, starts its counter again, which is why states can share a counter.
+internal fn Settings.next_position(self, position: Position, action: Action) -> Position? {
+  state = @state(position.state)
+  match action {
+    :ignore => position
+    :reset => Position {}
+    :recount => Position { state: state.recount }
+    :count if position.hits + 1 < @hits_needed(position.state) => Position {
+      ..position,
+      hits: position.hits + 1,
     }
+    :count => if state.fires { none } else { Position { state: state.next } }
+  }
+}
+
+// Moves the unit on until it fires, and returns the index of the access that fired it. This is the
+// unit's definition, so it's written to be plain.
+internal fn Settings.run(self, edit position: Position, activity: [Access]) -> Int? {
+  for index, access in activity {
+    position = @next_position(position, @action(position.state, access)) else return index
   }
 
   none
+}
+
+// Returns the position of the access on which a unit with these settings fires, if any.
+pub fn Settings.evaluate(self, activity: [Access]) -> Int? {
+  var position = Position {}
+  @run(edit position, activity)
 }

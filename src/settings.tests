@@ -100,6 +100,6 @@ test "a write to no register is rejected" {
 }
 
 test "a write of reserved bits is rejected" {
-  write = Write { offset: each(0x000, 0x010, 0x020, 0x040), value: 0x1_0000 }
+  write = Write { offset: each(0x000, 0x004, 0x010, 0x020, 0x040), value: 0x1_0000 }
   expect Settings.from_writes([write]) fails :reserved_bits(_)
 }

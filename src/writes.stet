@@ -22,6 +22,7 @@ const clear_register = 0
 
 table Bank | label: Str | start: Int     | size: Int                    | bits: u32 {
   clear    | "CLEAR"    | clear_register | 1                            | 0x1
+  after    | "AFTER"    | after_register | 1                            | 0xff
   counter  | "COUNTER"  | counter_bank   | counter_count                | 0xffff
   state    | "STATE"    | state_bank     | state_count                  | 0x1377
   source   | "SOURCE"   | source_bank    | comparator_count             | 0x3

@@ -2,7 +2,7 @@
 // description of a request, and calls nothing of the package's.
 
 import random { Rng }
-import tracetrigger { Access, Kind, Pattern, Request, Step, compile }
+import tracetrigger { Access, Kind, Pattern, Request, Settings, Step, Unit, compile }
 
 type Kinds = reads | writes | reads_and_writes | fetches | accesses
 
@@ -201,10 +201,16 @@ fn compare(seed: u64) -> Ending {
 
   settings = compile(request) catch _ { return :refused }
   expect settings.evaluate(activity) == expected
+
+  var unit = Unit.new(Settings.from_writes(settings.writes()))
+  for batch in activity.chunks(1 + dice.rng.below(activity.size)) { unit.feed(batch) }
+  expect unit.fired_at == expected
   if expected is none { :quiet } else { :fired }
 }
 
-test "the request and its settings both fire where the model does" (seed: u64) { _ = compare(seed) }
+test "the request, its settings and a loaded unit all fire where the model does" (seed: u64) {
+  _ = compare(seed)
+}
 
 test "most of the generated requests fit, and most of those fire" {
   endings = List.filled_by(300, seed => compare(u64(seed)))
