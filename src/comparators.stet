@@ -47,7 +47,7 @@ fn rules_for(request: Request, lines: Lines) -> List<Rule> {
       ranges = pattern.checks.filter(check => is_range_on(check, lines))
       others = pattern.checks.filter(check => not is_range_on(check, lines)).sorted_by(check_order)
       for kind in pattern.kinds {
-        context = contexts.get_or_insert(Context { step, kind, checks: others }, contexts.size)
+        context = contexts.get_or_insert(Context { step, kind, checks: copy others }, contexts.size)
         rules.push(Rule { context, action, ranges })
       }
     }

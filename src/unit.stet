@@ -1,13 +1,15 @@
 // A simulated trace unit, which watches the bus one batch of accesses at a time.
 
 import ./bus { Access }
+import ./scanner { Scanner }
 import ./settings { Position, Settings, buffer_size }
 
 // What the trace buffer holds around the trigger, oldest first.
 pub data Capture { before: List<Access>, trigger: Access, after: List<Access> }
 
 pub type Unit {
-  settings: Settings,
+  scanner: Scanner,
+  kept_after: u8,
   position: Position = Position {},
   buffer: List<Access> = [],
 
@@ -19,11 +21,13 @@ pub type Unit {
 }
 
 // Returns a unit that's armed, with an empty buffer.
-pub fn Unit.new(settings: Settings) -> Unit { Unit { settings } }
+pub fn Unit.new(settings: Settings) -> Unit {
+  Unit { scanner: Scanner(settings), kept_after: settings.kept_after() }
+}
 
 // A unit fires once, and ignores whatever comes after it has stopped.
 pub fn Unit.feed(edit self, activity: [Access]) {
-  if @fired_at is none and @settings.run(edit @position, activity) is some(index) {
+  if @fired_at is none and @scanner.run(edit @position, activity) is some(index) {
     @fired_at = @recorded + index
   }
 
@@ -43,4 +47,4 @@ pub fn Unit.capture(self) -> Capture? {
 }
 
 // The position of the first access that won't be recorded.
-fn Unit.stop(self) -> Int? { (try @fired_at) + 1 + @settings.kept_after() }
+fn Unit.stop(self) -> Int? { (try @fired_at) + 1 + @kept_after }
