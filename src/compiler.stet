@@ -3,8 +3,9 @@
 import ./comparators { comparators_for }
 import ./counters { Plan, plan_counters }
 import ./coverage { Coverage }
+import ./faithful { is_faithful }
 import ./refusal { Refusal }
-import ./request { Request }
+import ./request { Progress, Request }
 import ./settings { CounterId, Settings, State, comparator_count, max_counter_hits, state_count }
 
 // If several resources run out, the refusal names the first of states, counters, comparators and
@@ -18,8 +19,10 @@ pub fn compile(request: Request) -> Settings fails Refusal {
   var settings = Settings.cleared()
   settings.set_kept_after(kept_after)
   for id, comparator in comparators { settings.set_comparator(id, comparator) }
-  steps = set_states(edit settings, plan)
-  fill_tables(edit settings, request, steps)
+  entries = set_states(edit settings, plan)
+  fill_tables(edit settings, request, entries)
+
+  if not is_faithful(request, settings, entries) { panic("the settings don't match the request") }
   settings
 }
 
@@ -33,19 +36,21 @@ fn plan_for(request: Request) -> Plan {
   plan_counters(repeats, state_count, max_counter_hits) else fail Refusal.counters
 }
 
-// Chains the states in order, and returns the step that each one belongs to.
-fn set_states(edit settings: Settings, plan: Plan) -> List<Int> {
+// Chains the states in order, and returns how far the request has got when each is entered.
+fn set_states(edit settings: Settings, plan: Plan) -> List<Progress> {
   settings.set_counter(0, plan.counters.first)
   settings.set_counter(1, plan.counters.second)
 
-  var steps = List<Int>()
+  var entries = List<Progress>()
   for step, split in plan.splits {
-    recount = steps.size
+    recount = entries.size
     counters = List<CounterId?>.filled(split.firsts, 0)
       + List<CounterId?>.filled(split.seconds, 1)
       + List<CounterId?>.filled(split.singles, none)
+
+    var hits = 0
     for counter in counters {
-      id = steps.size
+      id = entries.size
       fires = id == plan.states() - 1
       settings.set_state(id, State {
         counter,
@@ -54,21 +59,22 @@ fn set_states(edit settings: Settings, plan: Plan) -> List<Int> {
         fires,
       })
 
-      steps.push(step)
+      entries.push(Progress { step, hits })
+      hits += settings.hits_needed(id)
     }
   }
 
-  steps
+  entries
 }
 
 // Shows the comparators every sort of access, and records what the request does with it.
-fn fill_tables(edit settings: Settings, request: Request, steps: [Int]) {
+fn fill_tables(edit settings: Settings, request: Request, entries: [Progress]) {
   coverage = Coverage(request, settings)
   for address in coverage.addresses {
     for access in coverage.accesses_at(address) {
       outputs = settings.outputs(access)
-      for state, step in steps {
-        settings.set_table_entry(state, access.kind, outputs, request.action(step, access))
+      for state, entry in entries {
+        settings.set_table_entry(state, access.kind, outputs, request.action(entry.step, access))
       }
     }
   }

@@ -68,21 +68,27 @@ pub fn Request.keep_after(take self, count: u32) -> Request {
 
 // Returns the position of the access that finishes the last step, or none if no access does.
 pub fn Request.evaluate(self, activity: [Access]) -> Int? {
-  var step = 0, hits = 0
+  var progress = Progress {}
   for position, access in activity {
-    match @action(step, access) {
-      :ignore => {}
-      :reset => (step, hits) = (0, 0)
-      :recount => hits = 0
-      :count => {
-        hits += 1
-        if hits == @steps[step].repeats { (step, hits) = (step + 1, 0) }
-        if step == @steps.size { return position }
-      }
-    }
+    progress = @next_progress(progress, @action(progress.step, access)) else return position
   }
 
   none
+}
+
+// The step that's being waited for, and the hits that it has had.
+internal data Progress { step: Size = 0, hits: Size = 0 }
+
+// Returns none if the action finishes the request.
+internal fn Request.next_progress(self, progress: Progress, action: Action) -> Progress? {
+  Progress { step, hits } = progress
+  match action {
+    :ignore => progress
+    :reset => Progress {}
+    :recount => Progress { step }
+    :count if hits + 1 < @steps[step].repeats => Progress { step, hits: hits + 1 }
+    :count => if step + 1 < @steps.size { Progress { step: step + 1 } } else { none }
+  }
 }
 
 internal fn Request.action(self, step: Int, access: Access) -> Action {
