@@ -1,5 +1,7 @@
 // Reduces all 2^32 words to a few that stand for the rest.
 
+part proofs/samples
+
 import ./pattern { Span }
 
 // Returns words such that any other word is in exactly the same spans as one of them.
@@ -7,22 +9,65 @@ import ./pattern { Span }
 // It decides a bit at a time, from the top, and keeps one prefix of each group that the spans can't
 // tell apart. A range adds about two samples, and a value under a mask may double their number.
 internal fn samples(spans: [Span]) -> List<u32> {
-  var prefixes: List<u32> = [0]
-  for bit in reverse 0..32 { prefixes = extended(prefixes, spans, bit) }
+  claim every word: u32 {
+    any sample in result { are_alike(spans, word, sample) }
+  }
+
+  var prefixes = extended([0], spans, 31)
+  for bit in reverse 0..31 {
+    invariant covers(prefixes, spans, bit)
+
+    prefixes = extended(prefixes, spans, bit)
+  }
+
+  prove every word: u32 {
+    any sample in prefixes { are_alike(spans, word, sample) }
+  } by {
+    last_bit_decides(prefixes, spans, word)
+  }
+
   prefixes
+}
+
+internal spec fn are_alike(spans: [Span], a: u32, b: u32) -> Bool {
+  every span in spans { span.has(a) == span.has(b) }
 }
 
 type Bit = Int where 0 <= it < 32
 
 fn extended(prefixes: [u32], spans: [Span], bit: Bit) -> List<u32> {
-  var groups = Map<List<Standing>, u32>()
-  for prefix in prefixes {
-    for word in [with_bit(prefix, bit, false), with_bit(prefix, bit, true)] {
-      groups[spans.map(span => standing(span, word, bit))] = word
-    }
+  proved require if bit == 31 { prefixes.size > 0 } else { covers(prefixes, spans, bit + 1) }
+  claim covers(result, spans, bit)
+
+  words = prefixes.map(prefix => with_bit(prefix, bit, false))
+    + prefixes.map(prefix => with_bit(prefix, bit, true))
+  kept = one_of_each(words, spans, bit)
+  prove every word: u32 { is_covered(kept, spans, word, bit) } by {
+    stays_covered(prefixes, words, kept, spans, word, bit)
   }
 
-  groups.values()
+  kept
+}
+
+fn one_of_each(words: [u32], spans: [Span], bit: Bit) -> List<u32> {
+  claim every word in words { is_covered(result, spans, word, bit) }
+
+  var seen = Set<List<Standing>>(), kept = List<u32>()
+  for at, word in words {
+    invariant every key in seen {
+      any other in kept { key == standings(spans, other, bit) }
+    }
+
+    invariant every done in words[..at] { seen.has(standings(spans, done, bit)) }
+
+    if seen.put(standings(spans, word, bit)) { kept.push(word) }
+  }
+
+  kept
+}
+
+fn standings(spans: [Span], word: u32, bit: Bit) -> List<Standing> {
+  spans.map(span => standing(span, word, bit))
 }
 
 fn with_bit(word: u32, bit: Bit, is_set: Bool) -> u32 {
@@ -42,4 +87,16 @@ fn standing(span: Span, word: u32, bit: Bit) -> Standing {
     is_on_low: is_inside and top == low,
     is_on_high: is_inside and top == high,
   }
+}
+
+spec fn stand_alike(spans: [Span], a: u32, b: u32, bit: Bit) -> Bool {
+  every span in spans { standing(span, a, bit) == standing(span, b, bit) }
+}
+
+spec fn is_covered(prefixes: [u32], spans: [Span], word: u32, bit: Bit) -> Bool {
+  any prefix in prefixes { stand_alike(spans, word, prefix, bit) }
+}
+
+spec fn covers(prefixes: [u32], spans: [Span], bit: Bit) -> Bool {
+  every word: u32 { is_covered(prefixes, spans, word, bit) }
 }
