@@ -29,4 +29,10 @@ pub type Unit = unit.Unit
 pub type Capture = unit.Capture
 
 // Returns settings that fire on exactly the access that `request.evaluate` finds, in any activity.
-pub fn compile(request: Request) -> Settings fails Refusal { compiler.compile(request) }
+pub fn compile(request: Request) -> Settings fails Refusal {
+  claim if succeeds {
+    every activity: List<Access> { result.evaluate(activity) == request.evaluate(activity) }
+  }
+
+  compiler.compile(request)
+}

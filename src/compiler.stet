@@ -3,7 +3,7 @@
 import ./comparators { comparators_for }
 import ./counters { Plan, plan_counters }
 import ./coverage { Coverage }
-import ./faithful { is_faithful }
+import ./faithful { fire_together, is_faithful }
 import ./refusal { Refusal }
 import ./request { Progress, Request }
 import ./settings { CounterId, Settings, State, comparator_count, max_counter_hits, state_count }
@@ -11,6 +11,8 @@ import ./settings { CounterId, Settings, State, comparator_count, max_counter_hi
 // If several resources run out, the refusal names the first of states, counters, comparators and
 // buffer.
 pub fn compile(request: Request) -> Settings fails Refusal {
+  claim if succeeds { fire_together(request, result) }
+
   plan = plan_for(request)
   comparators = comparators_for(request)
   if comparators.size > comparator_count { fail :comparators(comparators.size) }

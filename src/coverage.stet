@@ -1,38 +1,114 @@
 // A few accesses that stand for every access that the bus could carry.
 
 import ./bus { Access, Kind, Lines }
-import ./pattern { Span }
-import ./request { Request }
-import ./samples { samples }
-import ./settings { Settings, comparator_count }
+import ./pattern { Check, Span }
+import ./request { Request, checks_decide_action }
+import ./samples { are_alike, samples }
+import ./settings { Comparator, Settings, StateId, comparator_count }
 
 // For any access, there's one with an address and a value from these lists that neither the request
 // nor the comparators can tell from it.
 internal data Coverage { addresses: List<u32>, values: List<u32> }
 
 internal fn Coverage.new(request: Request, settings: Settings) -> Coverage {
+  claim covers(result.addresses, :address, request, settings)
+  claim covers(result.values, :data, request, settings)
+
   Coverage {
-    addresses: samples(spans_on(:address, request, settings)),
-    values: samples(spans_on(:data, request, settings)),
+    addresses: samples_on(:address, request, settings),
+    values: samples_on(:data, request, settings),
   }
+}
+
+fn samples_on(lines: Lines, request: Request, settings: Settings) -> List<u32> {
+  claim covers(result, lines, request, settings)
+
+  spans = spans_on(lines, request, settings)
+  words = samples(spans)
+  prove every word: u32 {
+    any sample in words { look_alike(word, sample, lines, request, settings) }
+  } by {
+    if words.first_where(sample => are_alike(spans, word, sample)) is some(sample) {
+      prove look_alike(word, sample, lines, request, settings)
+    }
+  }
+
+  words
 }
 
 // There are too many to list for a large request, so this gives those at one address.
 internal fn Coverage.accesses_at(self, address: u32) -> List<Access> {
+  claim every value in @values {
+    every kind: Kind { result.has(Access { kind, address, value }) }
+  }
+
   @values.flat_map(value => Kind.all.map(kind => Access { kind, address, value }))
 }
 
 fn spans_on(lines: Lines, request: Request, settings: Settings) -> List<Span> {
-  var spans = Set<Span>()
-  for check in request.checks() {
-    if check.lines == lines { spans.add(check.span) }
+  claim every check: Check {
+    if request.makes(check) and check.lines == lines { result.has(check.span) }
   }
 
-  for id in 0..comparator_count {
+  claim every id in 0..comparator_count {
     if settings.comparator(id) is some(comparator) and comparator.lines == lines {
-      spans.add(Span { mask: comparator.mask, low: comparator.value, high: comparator.value })
+      result.has(span_of(comparator))
     }
   }
 
-  spans.into_list()
+  var spans = request.checks().filter(check => check.lines == lines).map(check => check.span)
+  for id in 0..comparator_count {
+    if settings.comparator(id) is some(comparator) and comparator.lines == lines {
+      spans.push(span_of(comparator))
+    }
+  }
+
+  spans
+}
+
+fn span_of(comparator: Comparator) -> Span {
+  Span { mask: comparator.mask, low: comparator.value, high: comparator.value }
+}
+
+// No check and no comparator on these lines tells the two words apart.
+internal spec fn look_alike(
+  a: u32,
+  b: u32,
+  lines: Lines,
+  request: Request,
+  settings: Settings,
+) -> Bool {
+  (every check: Check {
+    if request.makes(check) and check.lines == lines { check.span.has(a) == check.span.has(b) }
+  })
+    and every id in 0..comparator_count {
+      if settings.comparator(id) is some(comparator) and comparator.lines == lines {
+        span_of(comparator).has(a) == span_of(comparator).has(b)
+      }
+    }
+}
+
+internal spec fn covers(words: [u32], lines: Lines, request: Request, settings: Settings) -> Bool {
+  every word: u32 {
+    any sample in words { look_alike(word, sample, lines, request, settings) }
+  }
+}
+
+internal proof fn alike_act_alike(
+  request: Request,
+  settings: Settings,
+  step: Int,
+  state: StateId,
+  a: Access,
+  b: Access,
+) {
+  require 0 <= step < request.steps.size, a.kind == b.kind
+  require look_alike(a.address, b.address, :address, request, settings)
+  require look_alike(a.value, b.value, :data, request, settings)
+  claim request.action(step, a) == request.action(step, b)
+  claim settings.action(state, a) == settings.action(state, b)
+
+  checks_decide_action(request, step, a, b)
+  prove every id in 0..comparator_count { settings.is_matched(id, a) == settings.is_matched(id, b) }
+  prove settings.outputs(a) == settings.outputs(b)
 }

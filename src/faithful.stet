@@ -1,17 +1,39 @@
 // Decides whether settings do just what a request says, on every possible night. The compiler's
 // searches only propose settings, and nothing that fails here is handed out.
 
-import ./bus { Access }
-import ./coverage { Coverage }
+part proofs/faithful
+
+import ./bus { Access, Kind }
+import ./coverage { Coverage, alike_act_alike, covers, look_alike }
 import ./request { Progress, Request }
-import ./settings { Settings, StateId, state_count }
+import ./settings { Position, Settings, StateId, state_count }
 
 // `entries` says how far the request has got when the unit enters each state that's in use.
 internal fn is_faithful(request: Request, settings: Settings, entries: [Progress]) -> Bool {
-  states_agree(request, settings, entries) and tables_agree(request, settings, entries)
+  claim if result { fire_together(request, settings) }
+
+  if not (states_agree(request, settings, entries) and tables_agree(request, settings, entries)) {
+    return false
+  }
+
+  prove every activity: List<Access> {
+    settings.fires_from(Position {}, activity, 0) == request.ends_from(Progress {}, activity, 0)
+  } by {
+    stay_in_step(request, settings, entries, Position {}, activity, 0)
+  }
+
+  true
+}
+
+internal spec fn fire_together(request: Request, settings: Settings) -> Bool {
+  every activity: List<Access> {
+    settings.fires_from(Position {}, activity, 0) == request.ends_from(Progress {}, activity, 0)
+  }
 }
 
 fn states_agree(request: Request, settings: Settings, entries: [Progress]) -> Bool {
+  claim if result { all_states_agree(request, settings, entries) }
+
   if entries.size > state_count or entries.first() != (Progress {}) { return false }
   for id in 0..entries.size {
     if not state_agrees(request, settings, entries, id) { return false }
@@ -22,39 +44,63 @@ fn states_agree(request: Request, settings: Settings, entries: [Progress]) -> Bo
 
 // The state's hits are all within one step, and each way out leads where the request would go.
 fn state_agrees(request: Request, settings: Settings, entries: [Progress], id: StateId) -> Bool {
+  require id < entries.size
+
   Progress { step, hits } = entries[id]
   if step >= request.steps.size { return false }
 
   state = settings.state(id)
   if entries.get(state.recount) != (Progress { step }) { return false }
 
-  last_hit = Progress { step, hits: hits + settings.hits_needed(id) - 1 }
-  if last_hit.hits >= request.steps[step].repeats { return false }
-  match request.next_progress(last_hit, :count) {
+  last_hit = hits + settings.hits_needed(id) - 1
+  if last_hit >= request.steps[step].repeats { return false }
+  match request.next_progress(Progress { step, hits: last_hit }, :count) {
     some(next) => not state.fires and entries.get(state.next) == next
     none => state.fires
   }
 }
 
 fn tables_agree(request: Request, settings: Settings, entries: [Progress]) -> Bool {
+  proved require fits(request, entries)
+  claim if result {
+    every access: Access { acts_alike(request, settings, entries, access) }
+  }
+
   coverage = Coverage(request, settings)
-  for address in coverage.addresses {
-    for access in coverage.accesses_at(address) {
-      if not actions_agree(request, settings, entries, access) { return false }
+  for at, address in coverage.addresses {
+    invariant every done in coverage.addresses[..at] {
+      acts_alike_at(request, settings, entries, done, coverage.values)
     }
+
+    if not agrees_at(request, settings, entries, coverage, address) { return false }
+  }
+
+  prove every access: Access { acts_alike(request, settings, entries, access) } by {
+    samples_are_enough(request, settings, entries, coverage, access)
   }
 
   true
 }
 
-fn actions_agree(
+fn agrees_at(
   request: Request,
   settings: Settings,
   entries: [Progress],
-  access: Access,
+  coverage: Coverage,
+  address: u32,
 ) -> Bool {
-  for id, entry in entries {
-    if settings.action(id, access) != request.action(entry.step, access) { return false }
+  proved require fits(request, entries)
+  claim if result {
+    acts_alike_at(request, settings, entries, address, coverage.values)
+  }
+
+  accesses = coverage.accesses_at(address)
+  for at, access in accesses {
+    invariant every done in accesses[..at] { acts_alike(request, settings, entries, done) }
+
+    for id, entry in entries {
+      if settings.action(id, access) != request.action(entry.step, access) { return false }
+    }
   }
 
   true

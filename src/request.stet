@@ -68,12 +68,33 @@ pub fn Request.keep_after(take self, count: u32) -> Request {
 
 // Returns the position of the access that finishes the last step, or none if no access does.
 pub fn Request.evaluate(self, activity: [Access]) -> Int? {
+  claim result == @ends_from(Progress {}, activity, 0)
+
   var progress = Progress {}
   for position, access in activity {
+    invariant progress.step < @steps.size
+    invariant @ends_from(progress, activity, position) == @ends_from(Progress {}, activity, 0)
+
     progress = @next_progress(progress, @action(progress.step, access)) else return position
   }
 
   none
+}
+
+// What `evaluate` returns if it gets to a position with this progress.
+internal spec fn Request.ends_from(
+  self,
+  progress: Progress,
+  activity: [Access],
+  position: Int,
+) -> Int? {
+  decreases activity.size - position
+
+  if not (0 <= position < activity.size and progress.step < @steps.size) { return none }
+  match @next_progress(progress, @action(progress.step, activity[position])) {
+    some(next) => @ends_from(next, activity, position + 1)
+    none => position
+  }
 }
 
 // The step that's being waited for, and the hits that it has had.
@@ -81,6 +102,9 @@ internal data Progress { step: Size = 0, hits: Size = 0 }
 
 // Returns none if the action finishes the request.
 internal fn Request.next_progress(self, progress: Progress, action: Action) -> Progress? {
+  require progress.step < @steps.size
+  claim never panics
+
   Progress { step, hits } = progress
   match action {
     :ignore => progress
@@ -92,6 +116,9 @@ internal fn Request.next_progress(self, progress: Progress, action: Action) -> P
 }
 
 internal fn Request.action(self, step: Int, access: Access) -> Action {
+  require 0 <= step < @steps.size
+  claim never panics
+
   current = @steps[step]
   if any_matches(@resets, access) or any_matches(current.resets, access) { return :reset }
   if any_matches(current.recounts, access) { return :recount }
@@ -100,10 +127,58 @@ internal fn Request.action(self, step: Int, access: Access) -> Action {
 
 // Every check that `action` can make.
 internal fn Request.checks(self) -> List<Check> {
+  claim every check: Check {
+    if @makes(check) { result.has(check) }
+  }
+
   patterns = @resets + @steps.flat_map(step => step.hits + step.recounts + step.resets)
   patterns.flat_map(pattern => pattern.checks)
 }
 
 fn any_matches(patterns: [Pattern], access: Access) -> Bool {
   patterns.any(pattern => pattern.matches(access))
+}
+
+internal spec fn Request.makes(self, check: Check) -> Bool {
+  is_in(@resets, check) or any step in @steps {
+    is_in(step.hits, check) or is_in(step.recounts, check) or is_in(step.resets, check)
+  }
+}
+
+spec fn is_in(patterns: [Pattern], check: Check) -> Bool {
+  any pattern in patterns { pattern.checks.has(check) }
+}
+
+spec fn passes_alike(check: Check, a: Access, b: Access) -> Bool {
+  check.span.has(a.on(check.lines)) == check.span.has(b.on(check.lines))
+}
+
+// An access matters only through its kind and the checks.
+internal proof fn checks_decide_action(request: Request, step: Int, a: Access, b: Access) {
+  require 0 <= step < request.steps.size, a.kind == b.kind
+  require every check: Check {
+    if request.makes(check) { passes_alike(check, a, b) }
+  }
+
+  claim request.action(step, a) == request.action(step, b)
+
+  checks_decide_match(request.resets, a, b)
+  checks_decide_match(request.steps[step].resets, a, b)
+  checks_decide_match(request.steps[step].recounts, a, b)
+  checks_decide_match(request.steps[step].hits, a, b)
+}
+
+proof fn checks_decide_match(patterns: [Pattern], a: Access, b: Access) {
+  require a.kind == b.kind
+  require every check: Check {
+    if is_in(patterns, check) { passes_alike(check, a, b) }
+  }
+
+  claim any_matches(patterns, a) == any_matches(patterns, b)
+
+  prove every pattern in patterns {
+    every check in pattern.checks { is_in(patterns, check) }
+  }
+
+  prove every pattern in patterns { pattern.matches(a) == pattern.matches(b) }
 }

@@ -132,10 +132,14 @@ fn entry_place(state: StateId, kind: Kind, outputs: u8) -> (Int, Int) {
   (start + Int(outputs) / 16, Int(outputs) % 16 * 2)
 }
 
+internal fn Settings.is_matched(self, id: ComparatorId, access: Access) -> Bool {
+  @comparator(id) is some(comparator) and comparator.matches(access)
+}
+
 internal fn Settings.outputs(self, access: Access) -> u8 {
   var outputs: u8 = 0
   for id in 0..comparator_count {
-    if @comparator(id) is some(comparator) and comparator.matches(access) { outputs |= u8(1) << id }
+    if @is_matched(id, access) { outputs |= u8(1) << id }
   }
 
   outputs
@@ -146,7 +150,7 @@ internal fn Settings.action(self, state: StateId, access: Access) -> Action {
 }
 
 // The state that the unit is in, and the hits that it has counted there.
-internal data Position { state: StateId = 0, hits: Int = 0 }
+internal data Position { state: StateId = 0, hits: u16 = 0 }
 
 // Returns where an action takes the unit, or none if it fires. Every move to a state, even the same
 // one, starts its counter again, which is why states can share a counter.
@@ -156,7 +160,7 @@ internal fn Settings.next_position(self, position: Position, action: Action) -> 
     :ignore => position
     :reset => Position {}
     :recount => Position { state: state.recount }
-    :count if position.hits + 1 < @hits_needed(position.state) => Position {
+    :count if Int(position.hits) + 1 < @hits_needed(position.state) => Position {
       ..position,
       hits: position.hits + 1,
     }
@@ -167,7 +171,11 @@ internal fn Settings.next_position(self, position: Position, action: Action) -> 
 // Moves the unit on until it fires, and returns the index of the access that fired it. This is the
 // unit's definition, so it's written to be plain.
 internal fn Settings.run(self, edit position: Position, activity: [Access]) -> Int? {
+  claim result == @fires_from(old position, activity, 0)
+
   for index, access in activity {
+    invariant @fires_from(position, activity, index) == @fires_from(old position, activity, 0)
+
     position = @next_position(position, @action(position.state, access)) else return index
   }
 
@@ -176,6 +184,24 @@ internal fn Settings.run(self, edit position: Position, activity: [Access]) -> I
 
 // Returns the position of the access on which a unit with these settings fires, if any.
 pub fn Settings.evaluate(self, activity: [Access]) -> Int? {
+  claim result == @fires_from(Position {}, activity, 0)
+
   var position = Position {}
   @run(edit position, activity)
+}
+
+// What `run` returns if it gets to an index with the unit in this position.
+internal spec fn Settings.fires_from(
+  self,
+  position: Position,
+  activity: [Access],
+  index: Int,
+) -> Int? {
+  decreases activity.size - index
+
+  if not (0 <= index < activity.size) { return none }
+  match @next_position(position, @action(position.state, activity[index])) {
+    some(next) => @fires_from(next, activity, index + 1)
+    none => index
+  }
 }

@@ -1,0 +1,109 @@
+// Why settings that pass the check fire with the request, however long the night is.
+
+part of faithful
+
+spec fn fits(request: Request, entries: [Progress]) -> Bool {
+  entries.size <= state_count and every entry in entries { entry.step < request.steps.size }
+}
+
+spec fn all_states_agree(request: Request, settings: Settings, entries: [Progress]) -> Bool {
+  fits(request, entries)
+    and entries.size > 0
+    and entries[0] == (Progress {})
+    and every id in 0..entries.size { state_agrees(request, settings, entries, id) }
+}
+
+spec fn acts_alike(
+  request: Request,
+  settings: Settings,
+  entries: [Progress],
+  access: Access,
+) -> Bool {
+  fits(request, entries) and every id, entry in entries {
+    settings.action(id, access) == request.action(entry.step, access)
+  }
+}
+
+spec fn acts_alike_at(
+  request: Request,
+  settings: Settings,
+  entries: [Progress],
+  address: u32,
+  values: [u32],
+) -> Bool {
+  every value in values {
+    every kind: Kind {
+      acts_alike(request, settings, entries, Access { kind, address, value })
+    }
+  }
+}
+
+proof fn samples_are_enough(
+  request: Request,
+  settings: Settings,
+  entries: [Progress],
+  coverage: Coverage,
+  access: Access,
+) {
+  require covers(coverage.addresses, :address, request, settings),
+    covers(coverage.values, :data, request, settings)
+  require every address in coverage.addresses {
+    acts_alike_at(request, settings, entries, address, coverage.values)
+  }
+
+  claim acts_alike(request, settings, entries, access)
+
+  if coverage.addresses.first_where(
+    word => look_alike(access.address, word, :address, request, settings)
+  ) is some(address)
+      and coverage.values.first_where(
+        word => look_alike(access.value, word, :data, request, settings)
+      ) is some(value) {
+    sample = Access { kind: access.kind, address, value }
+    prove acts_alike(request, settings, entries, sample)
+    prove every id, entry in entries {
+      settings.action(id, access) == request.action(entry.step, access)
+    } by {
+      alike_act_alike(request, settings, entry.step, id, access, sample)
+    }
+  }
+}
+
+// The unit is in a state that's in use, and hasn't yet had that state's last hit.
+spec fn is_reachable(settings: Settings, entries: [Progress], position: Position) -> Bool {
+  position.state < entries.size and position.hits < settings.hits_needed(position.state)
+}
+
+// The request is as far on as it was when the state was entered, plus the hits since.
+proof fn stay_in_step(
+  request: Request,
+  settings: Settings,
+  entries: [Progress],
+  position: Position,
+  activity: [Access],
+  index: Int,
+) {
+  require all_states_agree(request, settings, entries), is_reachable(settings, entries, position)
+  require every access: Access { acts_alike(request, settings, entries, access) }
+  require entries[position.state].hits + position.hits < 1 << 32
+  decreases activity.size - index
+  claim settings.fires_from(position, activity, index) == request.ends_from(
+    Progress {
+      step: entries[position.state].step,
+      hits: entries[position.state].hits + position.hits,
+    },
+    activity,
+    index,
+  )
+
+  if 0 <= index < activity.size {
+    prove acts_alike(request, settings, entries, activity[index])
+    prove state_agrees(request, settings, entries, position.state)
+    action = settings.action(position.state, activity[index])
+    if settings.next_position(position, action) is some(next) {
+      prove is_reachable(settings, entries, next)
+      prove state_agrees(request, settings, entries, next.state)
+      stay_in_step(request, settings, entries, next, activity, index + 1)
+    }
+  }
+}
