@@ -29,15 +29,33 @@ pub fn Pattern.fetches() -> Pattern { Pattern { kinds: [:fetch] } }
 pub fn Pattern.accesses() -> Pattern { Pattern { kinds: [:read, :write, :fetch] } }
 
 pub fn Pattern.at(take self, address: u32) -> Pattern {
+  claim every access: Access {
+    result.matches(access) == ((old self).matches(access) and access.address == address)
+  }
+
   @narrowed(:address, :inside, exactly(address))
 }
 
 // Both ends are in the range, here and in the other calls that take one.
 pub fn Pattern.in_range(take self, low: u32, high: u32) -> Pattern fails Invalid {
+  claim fails == (low > high)
+  claim if succeeds {
+    every access: Access {
+      result.matches(access) == ((old self).matches(access) and low <= access.address <= high)
+    }
+  }
+
   @narrowed(:address, :inside, range(low, high))
 }
 
 pub fn Pattern.outside_range(take self, low: u32, high: u32) -> Pattern fails Invalid {
+  claim fails == (low > high)
+  claim if succeeds {
+    every access: Access {
+      result.matches(access) == ((old self).matches(access) and not (low <= access.address <= high))
+    }
+  }
+
   @narrowed(:address, :outside, range(low, high))
 }
 

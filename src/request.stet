@@ -1,6 +1,8 @@
 // A request is a sequence of steps. This module says what one means, without any thought for the
 // trace unit, so it's the reference that the compiled trigger has to agree with.
 
+part proofs/request
+
 import ./action { Action }
 import ./bus { Access }
 import ./invalid { Invalid }
@@ -69,16 +71,29 @@ pub fn Request.keep_after(take self, count: u32) -> Request {
 // Returns the position of the access that finishes the last step, or none if no access does.
 pub fn Request.evaluate(self, activity: [Access]) -> Int? {
   claim result == @ends_from(Progress {}, activity, 0)
+  claim if result is some(position) { @may_end_at(activity, position) }
 
   var progress = Progress {}
   for position, access in activity {
     invariant progress.step < @steps.size
+    invariant @steps[..progress.step].sum(step => step.repeats) + progress.hits <= position
     invariant @ends_from(progress, activity, position) == @ends_from(Progress {}, activity, 0)
 
     progress = @next_progress(progress, @action(progress.step, access)) else return position
   }
 
   none
+}
+
+// What has to be true of a trigger, whatever came before it.
+pub spec fn Request.may_end_at(self, activity: [Access], position: Int) -> Bool {
+  last = @steps[@steps.size - 1]
+  @steps.sum(step => step.repeats) - 1 <= position
+    and 0 <= position < activity.size
+    and (any hit in last.hits { hit.matches(activity[position]) })
+    and every reset in @resets + last.resets + last.recounts {
+      not reset.matches(activity[position])
+    }
 }
 
 // What `evaluate` returns if it gets to a position with this progress.
@@ -147,38 +162,4 @@ internal spec fn Request.makes(self, check: Check) -> Bool {
 
 spec fn is_in(patterns: [Pattern], check: Check) -> Bool {
   any pattern in patterns { pattern.checks.has(check) }
-}
-
-spec fn passes_alike(check: Check, a: Access, b: Access) -> Bool {
-  check.span.has(a.on(check.lines)) == check.span.has(b.on(check.lines))
-}
-
-// An access matters only through its kind and the checks.
-internal proof fn checks_decide_action(request: Request, step: Int, a: Access, b: Access) {
-  require 0 <= step < request.steps.size, a.kind == b.kind
-  require every check: Check {
-    if request.makes(check) { passes_alike(check, a, b) }
-  }
-
-  claim request.action(step, a) == request.action(step, b)
-
-  checks_decide_match(request.resets, a, b)
-  checks_decide_match(request.steps[step].resets, a, b)
-  checks_decide_match(request.steps[step].recounts, a, b)
-  checks_decide_match(request.steps[step].hits, a, b)
-}
-
-proof fn checks_decide_match(patterns: [Pattern], a: Access, b: Access) {
-  require a.kind == b.kind
-  require every check: Check {
-    if is_in(patterns, check) { passes_alike(check, a, b) }
-  }
-
-  claim any_matches(patterns, a) == any_matches(patterns, b)
-
-  prove every pattern in patterns {
-    every check in pattern.checks { is_in(patterns, check) }
-  }
-
-  prove every pattern in patterns { pattern.matches(a) == pattern.matches(b) }
 }

@@ -1,0 +1,23 @@
+// Laws about several calls, in the crew's terms. This file is only here for its proofs.
+
+import ./src/request { ends_on_first_match }
+import ./tracetrigger { Access, Pattern, Request, Step, compile }
+
+// A trigger on an address range fires on the first access inside it, and on none outside it.
+pub fn trigger_on_range(low: u32, high: u32, activity: List<Access>) -> Int? {
+  claim if succeeds {
+    result == activity.find_where(access => low <= access.address <= high)
+  }
+
+  pattern = Pattern.accesses().in_range(low, high)
+  proof ends_on_first_match(pattern, activity)
+  compile(Request.new(Step.on(pattern))).evaluate(activity)
+}
+
+// Whatever the request, the unit never fires on an access that its last step doesn't name, on one
+// that should have reset it, or before there's been time for every repeat.
+pub fn trigger_on(request: Request, activity: List<Access>) -> Int? {
+  claim if succeeds and result is some(position) { request.may_end_at(activity, position) }
+
+  compile(request).evaluate(activity)
+}
