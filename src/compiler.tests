@@ -99,3 +99,16 @@ test "a refusal names its resource" {
   expect "{Refusal.counters}".starts_with("out of counters")
   expect "{Refusal.states(9)}" == "out of states: the request needs at least 9, and the unit has 8"
 }
+
+// compile panics if its own settings fail their check, so this tries it on far-flung numbers.
+test "any request is either placed or refused" (request: Request, accesses: List<Access>) {
+  settings = compile(request.keep_after(0)) catch _ { return }
+  expect settings.evaluate(accesses) == request.evaluate(accesses)
+}
+
+test "a long list of registers shares one comparator" {
+  var step = Step.on(Pattern.writes().at(0x4000))
+  for n in u32(1)..64 { step = step.or_on(Pattern.writes().at(0x4000 + 4 * n)) }
+  settings = compile(Request(step))
+  expect settings.comparator(0)?.mask == 0xffff_ff03 and settings.comparator(1) is none
+}
