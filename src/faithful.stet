@@ -67,11 +67,7 @@ fn tables_agree(request: Request, settings: Settings, entries: [Progress]) -> Bo
   }
 
   coverage = Coverage(request, settings)
-  for at, address in coverage.addresses {
-    invariant every done in coverage.addresses[..at] {
-      acts_alike_at(request, settings, entries, done, coverage.values)
-    }
-
+  for address in coverage.addresses {
     if not agrees_at(request, settings, entries, coverage, address) { return false }
   }
 

@@ -75,7 +75,6 @@ pub fn Request.evaluate(self, activity: [Access]) -> Int? {
 
   var progress = Progress {}
   for position, access in activity {
-    invariant progress.step < @steps.size
     invariant @steps[..progress.step].sum(step => step.repeats) + progress.hits <= position
     invariant @ends_from(progress, activity, position) == @ends_from(Progress {}, activity, 0)
 

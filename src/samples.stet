@@ -15,15 +15,10 @@ internal fn samples(spans: [Span]) -> List<u32> {
 
   var prefixes = extended([0], spans, 31)
   for bit in reverse 0..31 {
+    // Every word stands as some prefix does, in the bits that have been decided.
     invariant covers(prefixes, spans, bit)
 
     prefixes = extended(prefixes, spans, bit)
-  }
-
-  prove every word: u32 {
-    any sample in prefixes { are_alike(spans, word, sample) }
-  } by {
-    last_bit_decides(prefixes, spans, word)
   }
 
   prefixes

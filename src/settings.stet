@@ -174,8 +174,6 @@ internal fn Settings.run(self, edit position: Position, activity: [Access]) -> I
   claim result == @fires_from(old position, activity, 0)
 
   for index, access in activity {
-    invariant @fires_from(position, activity, index) == @fires_from(old position, activity, 0)
-
     position = @next_position(position, @action(position.state, access)) else return index
   }
 

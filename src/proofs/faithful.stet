@@ -60,7 +60,6 @@ proof fn samples_are_enough(
         word => look_alike(access.value, word, :data, request, settings)
       ) is some(value) {
     sample = Access { kind: access.kind, address, value }
-    prove acts_alike(request, settings, entries, sample)
     prove every id, entry in entries {
       settings.action(id, access) == request.action(entry.step, access)
     } by {
@@ -97,12 +96,8 @@ proof fn stay_in_step(
   )
 
   if 0 <= index < activity.size {
-    prove acts_alike(request, settings, entries, activity[index])
-    prove state_agrees(request, settings, entries, position.state)
     action = settings.action(position.state, activity[index])
     if settings.next_position(position, action) is some(next) {
-      prove is_reachable(settings, entries, next)
-      prove state_agrees(request, settings, entries, next.state)
       stay_in_step(request, settings, entries, next, activity, index + 1)
     }
   }

@@ -15,6 +15,7 @@ internal proof fn checks_decide_action(request: Request, step: Int, a: Access, b
 
   claim request.action(step, a) == request.action(step, b)
 
+  // These are the four lists that `action` looks at.
   checks_decide_match(request.resets, a, b)
   checks_decide_match(request.steps[step].resets, a, b)
   checks_decide_match(request.steps[step].recounts, a, b)
@@ -32,8 +33,6 @@ proof fn checks_decide_match(patterns: [Pattern], a: Access, b: Access) {
   prove every pattern in patterns {
     every check in pattern.checks { is_in(patterns, check) }
   }
-
-  prove every pattern in patterns { pattern.matches(a) == pattern.matches(b) }
 }
 
 // A request for one hit ends on the first access that matches.

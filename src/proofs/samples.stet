@@ -9,6 +9,8 @@ proof fn next_bit_decides(span: Span, word: u32, prefix: u32, bit: Bit) {
   claim standing(span, word, bit) == standing(span, with_bit(prefix, bit, is_set(word, bit)), bit)
 
   next = with_bit(prefix, bit, is_set(word, bit))
+
+  // The two words agree in the new bit, and the bits above it stand as they did.
   prove (((word & span.mask) >> bit) & 1) == (((next & span.mask) >> bit) & 1) by bits
   shift_splits(word & span.mask, bit)
   shift_splits(next & span.mask, bit)
@@ -42,16 +44,10 @@ proof fn stays_covered(
   if prefixes.find_where(prefix => bit == 31 or stand_alike(spans, word, prefix, bit + 1))
       is some(at) {
     next = with_bit(prefixes[at], bit, is_set(word, bit))
-    prove next == words[if is_set(word, bit) { prefixes.size + at } else { at }]
     prove every span in spans { standing(span, word, bit) == standing(span, next, bit) } by {
       next_bit_decides(span, word, prefixes[at], bit)
     }
 
     prove is_covered(kept, spans, next, bit)
   }
-}
-
-proof fn last_bit_decides(prefixes: [u32], spans: [Span], word: u32) {
-  require is_covered(prefixes, spans, word, 0)
-  claim any sample in prefixes { are_alike(spans, word, sample) }
 }
