@@ -12,3 +12,10 @@
 4. Steps that watch the same thing, or count to the same number, share the hardware for it.
 5. The register writes that I'm given are the whole trigger. A unit that's loaded from them alone does the same thing.
 6. The capture is the accesses around the trigger, however the night's activity was cut into batches.
+
+## Other rules
+- If several resources run out, the refusal names the first of states, counters, comparators and buffer.
+- A refusal names counters only if more counters would make the counts fit. Otherwise it names states.
+- The access that finishes one step is never also a hit of the next.
+- A unit fires once. To watch again, make a new one.
+- If the night ends before the unit stops, the capture has what was recorded so far.
