@@ -22,11 +22,35 @@ internal fn Check.passes(self, word: u32) -> Bool { @span.has(word) == (@side is
 // check narrows the pattern.
 pub type Pattern { internal readonly kinds: List<Kind>, internal readonly checks: List<Check> = [] }
 
-pub fn Pattern.reads() -> Pattern { Pattern { kinds: [:read] } }
-pub fn Pattern.writes() -> Pattern { Pattern { kinds: [:write] } }
-pub fn Pattern.reads_and_writes() -> Pattern { Pattern { kinds: [:read, :write] } }
-pub fn Pattern.fetches() -> Pattern { Pattern { kinds: [:fetch] } }
-pub fn Pattern.accesses() -> Pattern { Pattern { kinds: [:read, :write, :fetch] } }
+pub fn Pattern.reads() -> Pattern {
+  claim every access: Access { result.matches(access) == (access.kind is :read) }
+
+  Pattern { kinds: [:read] }
+}
+
+pub fn Pattern.writes() -> Pattern {
+  claim every access: Access { result.matches(access) == (access.kind is :write) }
+
+  Pattern { kinds: [:write] }
+}
+
+pub fn Pattern.reads_and_writes() -> Pattern {
+  claim every access: Access { result.matches(access) == (access.kind is not :fetch) }
+
+  Pattern { kinds: [:read, :write] }
+}
+
+pub fn Pattern.fetches() -> Pattern {
+  claim every access: Access { result.matches(access) == (access.kind is :fetch) }
+
+  Pattern { kinds: [:fetch] }
+}
+
+pub fn Pattern.accesses() -> Pattern {
+  claim every access: Access { result.matches(access) }
+
+  Pattern { kinds: [:read, :write, :fetch] }
+}
 
 pub fn Pattern.at(take self, address: u32) -> Pattern {
   claim every access: Access {
@@ -60,29 +84,65 @@ pub fn Pattern.outside_range(take self, low: u32, high: u32) -> Pattern fails In
 }
 
 pub fn Pattern.with_value(take self, value: u32) -> Pattern {
+  claim every access: Access {
+    result.matches(access) == ((old self).matches(access) and access.value == value)
+  }
+
   @narrowed(:data, :inside, exactly(value))
 }
 
 pub fn Pattern.without_value(take self, value: u32) -> Pattern {
+  claim every access: Access {
+    result.matches(access) == ((old self).matches(access) and access.value != value)
+  }
+
   @narrowed(:data, :outside, exactly(value))
 }
 
 // Values are compared as unsigned numbers.
 pub fn Pattern.with_value_in(take self, low: u32, high: u32) -> Pattern fails Invalid {
+  claim fails == (low > high)
+  claim if succeeds {
+    every access: Access {
+      result.matches(access) == ((old self).matches(access) and low <= access.value <= high)
+    }
+  }
+
   @narrowed(:data, :inside, range(low, high))
 }
 
 pub fn Pattern.with_value_outside(take self, low: u32, high: u32) -> Pattern fails Invalid {
+  claim fails == (low > high)
+  claim if succeeds {
+    every access: Access {
+      result.matches(access) == ((old self).matches(access) and not (low <= access.value <= high))
+    }
+  }
+
   @narrowed(:data, :outside, range(low, high))
 }
 
 // Matches if the data's bits under the mask equal the value.
 pub fn Pattern.with_bits(take self, value: u32, mask: u32) -> Pattern fails Invalid {
+  claim fails == ((value & mask) != value)
+  claim if succeeds {
+    every access: Access {
+      result.matches(access) == ((old self).matches(access) and (access.value & mask) == value)
+    }
+  }
+
   @narrowed(:data, :inside, masked(value, mask))
 }
 
 // Matches if any of the data's bits under the mask differs from the value.
 pub fn Pattern.without_bits(take self, value: u32, mask: u32) -> Pattern fails Invalid {
+  claim fails == ((value & mask) != value)
+  claim if succeeds {
+    every access: Access {
+      result.matches(access) == ((old self).matches(access) and (access.value & mask) != value)
+    }
+  }
+
   @narrowed(:data, :outside, masked(value, mask))
 }
 

@@ -44,4 +44,5 @@ test "a range or a mask that can't match is rejected" {
   expect Pattern.reads().with_value_outside(5, 4) fails :backward_range(5, 4)
   expect Pattern.reads().with_bits(3, mask: 1) fails :bits_outside_mask(3, 1)
   expect "{Invalid.backward_range(5, 4)}" == "the range 0x00000005 to 0x00000004 runs backward"
+  expect "{Invalid.bits_outside_mask(3, 1)}" == "0x00000003 has bits outside the mask 0x00000001"
 }
