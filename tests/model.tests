@@ -3,6 +3,7 @@
 
 import random { Rng }
 import tracetrigger { Access, Kind, Pattern, Request, Settings, Step, Unit, compile }
+import ./chip { Chip }
 
 type Kinds = reads | writes | reads_and_writes | fetches | accesses
 
@@ -195,7 +196,8 @@ fn compare(seed: u64) -> Ending {
   var dice = Dice(seed)
   story = dice.story()
   activity = dice.activity()
-  request = story.request()
+  kept_after = dice.rng.below(256)
+  request = story.request().keep_after(u32(kept_after))
   expected = story.ends_at(activity)
   expect request.evaluate(activity) == expected
 
@@ -205,10 +207,19 @@ fn compare(seed: u64) -> Ending {
   var unit = Unit.new(Settings.from_writes(settings.writes()))
   for batch in activity.chunks(1 + dice.rng.below(activity.size)) { unit.feed(batch) }
   expect unit.fired_at == expected
-  if expected is none { :quiet } else { :fired }
+
+  var chip = Chip.loaded(settings.writes())
+  for access in activity { chip.clock(access) }
+  expect chip.fired_at == expected and chip.capture() == unit.capture()
+
+  trigger = expected else return :quiet
+  expect unit.capture()?.after == activity[trigger + 1..].first_items(kept_after)
+  :fired
 }
 
-test "the request, its settings and a loaded unit all fire where the model does" (seed: u64) {
+test "the request, its settings, a loaded unit and the chip all fire where the model does" (
+  seed: u64,
+) {
   _ = compare(seed)
 }
 

@@ -1,0 +1,100 @@
+// Holds the package to REGISTERS.md, with writes that the compiler would never make.
+
+import random { Rng }
+import tracetrigger {
+  Access, BadWrite, Kind, Pattern, Request, Settings, Step, Unit, Write, compile,
+}
+import ./chip { Chip, listed_bits }
+
+test "every listed bit of every register is accepted and kept, and no other bit is" {
+  for offset in u32(0)..0x840 {
+    for bit in 0..32 {
+      write = Write { offset, value: u32(1) << bit }
+      bits = listed_bits(offset) else {
+        expect Settings.from_writes([write]) fails :no_register(_)
+        continue
+      }
+
+      if bits.has(bit) {
+        expect Settings.from_writes([write]).writes().last() == write
+      } else {
+        expect Settings.from_writes([write]) fails :reserved_bits(_)
+      }
+    }
+  }
+}
+
+test "a bad write says where it is" {
+  write = Write { offset: 0x20, value: 0x88 }
+  expect "{BadWrite.no_register(write)}" == "there's no register at offset 0x020"
+  expect "{BadWrite.reserved_bits(write)}" == "0x00000088 sets reserved bits at offset 0x020"
+}
+
+// Two bits at the top of a word and two at the bottom, so that comparators often match.
+fn any_word(edit rng: Rng) -> u32 { u32.wrap(rng.next()) & 0xc000_0003 }
+
+fn any_write(edit rng: Rng, offset: u32) -> Write? {
+  var value: u32 = 0
+  for bit in try listed_bits(offset) {
+    if rng.chance(0.5) { value |= u32(1) << bit }
+  }
+
+  // Short counts, sparse masks and few resets let the unit get somewhere.
+  match offset {
+    0x010..=0x014 => value %= 12
+    0x020..=0x03c => if rng.chance(0.3) { value &= 0x0fff }
+    0x060..=0x09c => value &= any_word(edit rng)
+    0x200..=0x7fc => if rng.chance(0.8) { value &= 0x5555_5555 }
+    else => {}
+  }
+
+  Write { offset, value }
+}
+
+// Fills every register, and then overwrites some. Now and then that's a CLEAR.
+fn any_writes(edit rng: Rng) -> List<Write> {
+  var writes = List<Write>()
+  for index in 0..600 {
+    offset = 4 * (if index < 512 { index } else { rng.below(512) })
+    if any_write(edit rng, u32(offset)) is some(write) { writes.push(write) }
+  }
+
+  writes
+}
+
+// Returns whether it fired.
+fn compare(seed: u64) -> Bool {
+  var rng = random.new(seed)
+  writes = any_writes(edit rng)
+  var chip = Chip.loaded(writes), unit = Unit.new(Settings.from_writes(writes))
+  for _ in 0..12 {
+    batch = List.filled_by(rng.below(1 << rng.below(10)), _ => {
+      Access {
+        kind: Kind.all[rng.below(3)],
+        address: any_word(edit rng),
+        value: any_word(edit rng),
+      }
+    })
+
+    unit.feed(batch)
+    for access in batch { chip.clock(access) }
+    expect unit.fired_at == chip.fired_at and unit.has_stopped() == chip.has_stopped()
+    expect unit.capture() == chip.capture()
+  }
+
+  unit.fired_at is not none
+}
+
+test "a unit does what REGISTERS.md says, whatever is written to it" (seed: u64) {
+  _ = compare(seed)
+}
+
+test "most of the generated writes make a unit that fires" {
+  expect List.filled_by(100, seed => compare(u64(seed))).count(has_fired => has_fired) > 50
+}
+
+test "a count that takes all of a counter's bits, and a second state, fires on its last hit" {
+  var chip = Chip.loaded(compile(Request.new(Step.on(Pattern.reads()).times(131_072))).writes())
+  for _ in 0..131_080 { chip.clock(Access { kind: :read, address: 0, value: 0 }) }
+  expect chip.fired_at == 131_071
+}
