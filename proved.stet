@@ -1,7 +1,9 @@
 // Laws about several calls, in the crew's terms. This file is only here for its proofs.
 
 import ./src/request { ends_on_first_match }
-import ./tracetrigger { Access, Pattern, Request, Step, compile }
+import ./src/datasheet { held, is_listed }
+import ./src/settings { clear_forgets }
+import ./tracetrigger { Access, Pattern, Request, Settings, Step, Write, compile }
 
 // A trigger on an address range fires on the first access inside it, and on none outside it.
 pub fn trigger_on_range(low: u32, high: u32, activity: List<Access>) -> Int? {
@@ -20,4 +22,17 @@ pub fn trigger_on(request: Request, activity: List<Access>) -> Int? {
   claim if succeeds and result is some(position) { request.may_end_at(activity, position) }
 
   compile(request).evaluate(activity)
+}
+
+// The writes are the whole of the settings, whatever the unit was given the night before.
+pub fn reload(earlier: List<Write>, settings: Settings) -> Settings {
+  claim succeeds == every write in earlier { is_listed(write) }
+  claim if succeeds { result == settings }
+
+  writes = settings.writes()
+  prove every offset in 0..0x800 { held(earlier + writes, offset) == held(writes, offset) } by {
+    clear_forgets(earlier, writes, offset)
+  }
+
+  Settings.from_writes(earlier + writes)
 }

@@ -1,10 +1,11 @@
 // The trace unit's registers, and what the unit does with them. Every value of every register has
 // a meaning, and a unit whose registers are all zero never fires.
 
-part writes
+part writes, proofs/writes
 
 import ./action { Action }
 import ./bus { Access, Kind, Lines }
+import ./datasheet { held, is_listed, listed_bits }
 
 internal const comparator_count = 8
 internal const counter_count = 2
@@ -56,6 +57,9 @@ internal fn Comparator.matches(self, access: Access) -> Bool {
 internal data State { counter: CounterId?, next: StateId, recount: StateId, fires: Bool }
 
 pub type Settings { registers: [u32; register_count] }
+  // Nothing is held that a write couldn't put there.
+  claim @registers[clear_register] == 0
+  claim every index, value in @registers { (value & ~listed_bits(4 * index)) == 0 }
 
 Settings is Equal
 

@@ -32,13 +32,32 @@ table Bank | label: Str | start: Int     | size: Int                    | bits: 
 }
 
 fn bank_of(index: Int) -> Bank? {
+  claim (result?.bits else 0) == listed_bits(4 * index)
+  claim if result is some(bank) { 0 <= index < register_count and bank.bits != 0 }
+  claim (result is some(:clear)) == (index == 0)
+
   Bank.all.first_where(bank => bank.start <= index < bank.start + bank.size)
+}
+
+// A unit that has had these writes holds just these settings.
+pub spec fn Settings.is_held_after(self, writes: [Write]) -> Bool {
+  every index in 0..register_count { @registers[index] == held(writes, 4 * index) }
 }
 
 // The first write clears the unit, so nothing is left over from the night before.
 pub fn Settings.writes(self) -> List<Write> {
+  claim result.first() == (Write { offset: 0x000, value: 1 })
+  claim every write in result { is_listed(write) }
+  claim @is_held_after(result)
+
   var writes: List<Write> = [Write { offset: clear_register * 4, value: 1 }]
   for index, value in @registers {
+    invariant writes.first() == (Write { offset: 0x000, value: 1 })
+    invariant every write in writes { is_listed(write) }
+    invariant every other in 0..register_count {
+      held(writes, 4 * other) == if other < index { @registers[other] } else { 0 }
+    }
+
     if value != 0 { writes.push(Write { offset: u32(index * 4), value }) }
   }
 
@@ -48,8 +67,14 @@ pub fn Settings.writes(self) -> List<Write> {
 // Returns what a cleared unit holds after these writes. A value with reserved bits is rejected,
 // since dropping them would turn a count of 70,000 into a much smaller one.
 pub fn Settings.from_writes(writes: [Write]) -> Settings fails BadWrite {
+  claim succeeds == every write in writes { is_listed(write) }
+  claim if succeeds { result.is_held_after(writes) }
+
   var settings = Settings.cleared()
-  for write in writes {
+  for at, write in writes {
+    invariant every done in writes[..at] { is_listed(done) }
+    invariant settings.is_held_after(writes[..at])
+
     if write.offset % 4 != 0 { fail :no_register(write) }
     index = Int(write.offset / 4)
     bank = bank_of(index) else fail :no_register(write)
