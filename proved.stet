@@ -1,8 +1,8 @@
 // Laws about several calls, in the crew's terms. This file is only here for its proofs.
 
 import ./src/request { ends_on_first_match }
-import ./src/datasheet { held, is_listed }
-import ./src/settings { clear_forgets }
+import ./src/datasheet { fires_on, held, is_listed, records_after }
+import ./src/settings { clear_forgets, fires_as_listed }
 import ./tracetrigger { Access, Pattern, Request, Settings, Step, Write, compile }
 
 // A trigger on an address range fires on the first access inside it, and on none outside it.
@@ -35,4 +35,23 @@ pub fn reload(earlier: List<Write>, settings: Settings) -> Settings {
   }
 
   Settings.from_writes(earlier + writes)
+}
+
+// A unit that's built as REGISTERS.md says, and given a request's writes, does what was requested.
+pub fn writes_for(request: Request) -> List<Write> {
+  claim if succeeds {
+    (every write in result { is_listed(write) })
+      and records_after(result) == request.wanted_after()
+      and every activity: List<Access> { fires_on(result, activity) == request.evaluate(activity) }
+  }
+
+  settings = compile(request)
+  writes = settings.writes()
+  prove every activity: List<Access> {
+    fires_on(writes, activity) == settings.evaluate(activity)
+  } by {
+    fires_as_listed(settings, writes, activity)
+  }
+
+  writes
 }

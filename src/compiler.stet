@@ -12,6 +12,7 @@ import ./settings { CounterId, Settings, State, comparator_count, max_counter_hi
 // buffer.
 pub fn compile(request: Request) -> Settings fails Refusal {
   claim if succeeds { fire_together(request, result) }
+  claim if succeeds { result.kept_after() == request.wanted_after() }
 
   plan = plan_for(request)
   comparators = comparators_for(request)
@@ -19,10 +20,10 @@ pub fn compile(request: Request) -> Settings fails Refusal {
   kept_after = u8.of(request.kept_after) else fail :buffer(Int(request.kept_after) + 1)
 
   var settings = Settings.cleared()
-  settings.set_kept_after(kept_after)
   for id, comparator in comparators { settings.set_comparator(id, comparator) }
   entries = set_states(edit settings, plan)
   fill_tables(edit settings, request, entries)
+  settings.set_kept_after(kept_after)
 
   if not is_faithful(request, settings, entries) { panic("the settings don't match the request") }
   settings

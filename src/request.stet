@@ -64,9 +64,13 @@ pub fn Request.reset_on(take self, take pattern: Pattern) -> Request {
 
 // How many accesses to capture after the trigger. The rest of the buffer has those before it.
 pub fn Request.keep_after(take self, count: u32) -> Request {
+  claim result.wanted_after() == count
+
   @kept_after = count
   self
 }
+
+pub spec fn Request.wanted_after(self) -> Int { @kept_after }
 
 // Returns the position of the access that finishes the last step, or none if no access does.
 pub fn Request.evaluate(self, activity: [Access]) -> Int? {

@@ -5,7 +5,9 @@ part writes, proofs/writes
 
 import ./action { Action }
 import ./bus { Access, Kind, Lines }
-import ./datasheet { held, is_listed, listed_bits }
+import ./datasheet {
+  action_code, fires_on, fires_on_rest, held, is_listed, is_output_set, listed_bits, output_bits,
+}
 
 internal const comparator_count = 8
 internal const counter_count = 2

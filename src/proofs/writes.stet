@@ -1,4 +1,4 @@
-// Why the writes carry the whole of the settings.
+// Why the writes carry the whole of the settings, and mean what REGISTERS.md says.
 
 part of settings
 
@@ -8,4 +8,60 @@ pub proof fn clear_forgets(earlier: [Write], writes: [Write], offset: Int) {
   claim held(earlier + writes, offset) == held(writes, offset)
 
   if writes.size > 1 { clear_forgets(earlier, writes[..writes.size - 1], offset) }
+}
+
+pub proof fn fires_as_listed(settings: Settings, writes: [Write], activity: [Access]) {
+  require settings.is_held_after(writes)
+  claim settings.evaluate(activity) == fires_on(writes, activity)
+
+  moves_as_listed(settings, writes, Position {}, activity, 0)
+}
+
+proof fn moves_as_listed(
+  settings: Settings,
+  writes: [Write],
+  position: Position,
+  activity: [Access],
+  index: Int,
+) {
+  require settings.is_held_after(writes)
+  decreases activity.size - index
+  claim settings.fires_from(position, activity, index)
+    == fires_on_rest(writes, position.state, position.hits, activity, index)
+
+  if 0 <= index < activity.size {
+    acts_as_listed(settings, writes, position.state, activity[index])
+    word = held(writes, 0x020 + 4 * position.state)
+    prove word == settings.registers[state_bank + position.state]
+    prove ((word & counted_bit) == 0) == (((word >> 9) & 1) == 0) by bits
+    prove ((word & fire_bit) == 0) == (((word >> 12) & 1) == 0) by bits
+    prove held(writes, 0x010) == settings.registers[counter_bank]
+    prove held(writes, 0x014) == settings.registers[counter_bank + 1]
+    action = settings.action(position.state, activity[index])
+    if settings.next_position(position, action) is some(next) {
+      moves_as_listed(settings, writes, next, activity, index + 1)
+    }
+  }
+}
+
+proof fn acts_as_listed(settings: Settings, writes: [Write], state: StateId, access: Access) {
+  require settings.is_held_after(writes)
+  claim Int(settings.action(state, access)) == action_code(writes, state, access)
+
+  outputs_as_listed(settings, writes, access)
+  (index, _) = entry_place(state, access.kind, settings.outputs(access))
+  prove settings.registers[index] == held(writes, 4 * index)
+}
+
+proof fn outputs_as_listed(settings: Settings, writes: [Write], access: Access) {
+  require settings.is_held_after(writes)
+  claim settings.outputs(access) == output_bits(writes, access, 8)
+
+  prove every id in 0..comparator_count {
+    settings.is_matched(id, access) == is_output_set(writes, access, id)
+  } by {
+    prove settings.registers[source_bank + id] == held(writes, 0x040 + 4 * id)
+    prove settings.registers[mask_bank + id] == held(writes, 0x060 + 4 * id)
+    prove settings.registers[value_bank + id] == held(writes, 0x080 + 4 * id)
+  }
 }
