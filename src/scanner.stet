@@ -1,9 +1,14 @@
 // Runs the unit quickly, since a night has billions of accesses. The eight comparators are the
 // eight lanes of one vector, and the tables are unpacked to a byte for each entry.
 
+part proofs/scanner
+
+import arrays
 import ./action { Action }
 import ./bus { Access, Kind }
-import ./settings { Position, Settings, comparator_count, state_count }
+import ./settings {
+  Comparator, ComparatorId, Position, Settings, StateId, comparator_count, state_count,
+}
 
 type Row = [u32; comparator_count]
 
@@ -14,11 +19,20 @@ type Table = [[Action; 256]; 3]
 // masks is zero, and if it's switched off then both are, and its value isn't.
 data Lanes { address_masks: Row = [0; 8], data_masks: Row = [0; 8], values: Row = [1; 8] }
 
-internal type Scanner { settings: Settings, lanes: Lanes, tables: List<Table> }
+internal type Scanner { internal readonly settings: Settings, lanes: Lanes, tables: List<Table> }
+  claim every id in 0..comparator_count { @lanes.holds(id, @settings.comparator(id)) }
+  claim @tables.size == state_count
+    and every state in 0..state_count { is_unpacked(@tables[state], @settings, state) }
 
 internal fn Scanner.new(settings: Settings) -> Scanner {
+  claim result.settings == settings
+
   var lanes = Lanes {}
   for id in 0..comparator_count {
+    invariant every other in 0..comparator_count {
+      lanes.holds(other, if other < id { settings.comparator(other) } else { none })
+    }
+
     comparator = settings.comparator(id) else continue
     lanes.values[id] = comparator.value
     match comparator.lines {
@@ -27,28 +41,48 @@ internal fn Scanner.new(settings: Settings) -> Scanner {
     }
   }
 
-  var tables = List<Table>.filled(state_count, [[:ignore; 256]; 3])
+  var tables = List<Table>()
   for state in 0..state_count {
-    for kind in Kind.all {
-      for outputs in 0..256 {
-        tables[state][Int(kind)][outputs] = settings.table_entry(state, kind, u8(outputs))
-      }
-    }
+    invariant tables.size == state
+      and every done in 0..state { is_unpacked(tables[done], settings, done) }
+
+    tables.push(arrays.map([Kind.read, :write, :fetch], kind => unpack(settings, state, kind)))
   }
 
   Scanner { settings, lanes, tables }
 }
 
+fn unpack(settings: Settings, state: StateId, kind: Kind) -> [Action; 256] {
+  claim every outputs: u8 {
+    result[outputs] == settings.table_entry(state, kind, outputs)
+  }
+
+  var actions = [Action.ignore; 256]
+  for outputs in 0..256 {
+    actions[outputs] = settings.table_entry(state, kind, u8(outputs))
+  }
+
+  actions
+}
+
 // Does what Settings.run does.
 internal simd fn Scanner.run(self, edit position: Position, activity: [Access]) -> Int? {
+  claim result == @settings.fires_from(old position, activity, 0)
+  claim if result is none { @settings.position_after(old position, activity) == position }
+
   lanes = @lanes
   var index: Size = 0
   while index < activity.size {
+    invariant gets_to(@settings, old position, activity, index, position)
+
     // Most accesses are ignored, and the state can't change until one isn't.
     table = @tables[position.state]
     var action = Action.ignore
     while index < activity.size {
+      invariant gets_to(@settings, old position, activity, index, position) and action is :ignore
+
       access = activity[index]
+      proof looks_up_action(self, position.state, access)
       action = table[Int(access.kind)][lanes.outputs(access)]
       index += 1
       if action is not :ignore { break }
@@ -68,4 +102,21 @@ inline fn Lanes.outputs(self, access: Access) -> u8 {
   }
 
   u8(outputs)
+}
+
+spec fn Lanes.holds(self, id: ComparatorId, comparator: Comparator?) -> Bool {
+  lane = (@address_masks[id], @data_masks[id], @values[id])
+  match comparator {
+    some(Comparator { lines: :address, mask, value }) => lane == (mask, 0, value)
+    some(Comparator { lines: :data, mask, value }) => lane == (0, mask, value)
+    none => lane == (0, 0, 1)
+  }
+}
+
+spec fn is_unpacked(table: Table, settings: Settings, state: StateId) -> Bool {
+  every kind: Kind {
+    every outputs: u8 {
+      table[Int(kind)][outputs] == settings.table_entry(state, kind, outputs)
+    }
+  }
 }

@@ -209,3 +209,10 @@ internal spec fn Settings.fires_from(
     none => index
   }
 }
+
+// Where some activity takes the unit, or none if it fires on the way.
+internal spec fn Settings.position_after(self, start: Position, activity: [Access]) -> Position? {
+  last = activity.last() else return start
+  position = try @position_after(start, activity[..activity.size - 1])
+  @next_position(position, @action(position.state, last))
+}

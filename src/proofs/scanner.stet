@@ -1,0 +1,30 @@
+// Why the lanes and the unpacked tables give the action that the registers do.
+
+part of scanner
+
+proof fn looks_up_action(scanner: Scanner, state: StateId, access: Access) {
+  claim scanner.tables[state][Int(access.kind)][scanner.lanes.outputs(access)]
+    == scanner.settings.action(state, access)
+
+  lanes = scanner.lanes
+  prove every k in 0..comparator_count {
+    scanner.settings.is_matched(k, access)
+      == (((access.address & lanes.address_masks[k]) | (access.value & lanes.data_masks[k]))
+        == lanes.values[k])
+  }
+
+  prove lanes.outputs(access) == scanner.settings.outputs(access)
+}
+
+// From the start, the unit's definition comes to the access at this index in this position.
+spec fn gets_to(
+  settings: Settings,
+  start: Position,
+  activity: [Access],
+  index: Int,
+  position: Position,
+) -> Bool {
+  0 <= index <= activity.size
+    and settings.position_after(start, activity[..index]) == position
+    and settings.fires_from(position, activity, index) == settings.fires_from(start, activity, 0)
+}
