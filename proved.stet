@@ -3,7 +3,9 @@
 import ./src/request { ends_on_first_match }
 import ./src/datasheet { fires_on, held, is_listed, records_after }
 import ./src/settings { clear_forgets, fires_as_listed }
-import ./tracetrigger { Access, Pattern, Request, Settings, Step, Write, compile }
+import ./tracetrigger {
+  Access, BadWrite, Capture, Pattern, Request, Settings, Step, Unit, Write, compile,
+}
 
 // A trigger on an address range fires on the first access inside it, and on none outside it.
 pub fn trigger_on_range(low: u32, high: u32, activity: List<Access>) -> Int? {
@@ -54,4 +56,31 @@ pub fn writes_for(request: Request) -> List<Write> {
   }
 
   writes
+}
+
+// The crew's whole night: they compile a request, load a unit from its writes, and feed it batches
+// of these sizes and then the rest. Returns where it fired, and what it captured.
+pub fn watch(request: Request, night: List<Access>, sizes: List<Size>) -> (Int?, Capture?) {
+  claim never fails BadWrite(_)
+  claim if succeeds { result.0 == request.evaluate(night) }
+  claim if succeeds {
+    match result.0 {
+      some(trigger) =>
+        result.1 is some(capture) and capture.is_around(night, trigger, request.wanted_after())
+      none => result.1 is none
+    }
+  }
+
+  settings = compile(request)
+  var unit = Unit.new(reload([], settings)), start: Size = 0
+  for size in sizes {
+    invariant unit.settings() == settings and start <= night.size and unit.night() == night[..start]
+
+    end = min(start + size, night.size)
+    unit.feed(night[start..end])
+    start = end
+  }
+
+  unit.feed(night[start..])
+  (unit.fired_at, unit.capture())
 }

@@ -202,6 +202,7 @@ internal spec fn Settings.fires_from(
   index: Int,
 ) -> Int? {
   decreases activity.size - index
+  claim if result is some(trigger) { 0 <= index <= trigger < activity.size }
 
   if not (0 <= index < activity.size) { return none }
   match @next_position(position, @action(position.state, activity[index])) {

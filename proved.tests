@@ -1,0 +1,14 @@
+// Most of the laws would hold if every request were refused, so this shows that they apply.
+
+fn read_at(address: u32) -> Access { Access { kind: :read, address, value: 0 } }
+
+test "each law covers a request that fits and fires" {
+  request = Request.new(Step.on(Pattern.reads().at(7)).times(2)).keep_after(1)
+  night = [7, 1, 7, 2, 3].map(address => read_at(u32(address)))
+  capture = Capture { before: night[..2], trigger: night[2], after: night[3..4] }
+
+  expect trigger_on_range(2, 3, night) == 3
+  expect trigger_on(request, night) == 2
+  expect reload(writes_for(request.keep_after(9)), compile(request)) == compile(request)
+  expect watch(request, night, [1, 0, 2]) == (some(2), some(capture))
+}

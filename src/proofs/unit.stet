@@ -1,0 +1,92 @@
+// Why it doesn't matter where the night is cut into batches.
+
+part of unit
+
+// A unit that has fired stays so, and one that hasn't takes up the next batch where it left off.
+proof fn carries_on(settings: Settings, earlier: [Access], batch: [Access]) {
+  spec whole = settings.fires_from(Position {}, earlier + batch, 0)
+
+  claim if settings.fires_from(Position {}, earlier, 0) is some(trigger) { whole == trigger }
+  claim if settings.position_after(Position {}, earlier) is some(position) {
+    settings.position_after(Position {}, earlier + batch)
+        == settings.position_after(position, batch)
+      and are_apart(whole, settings.fires_from(position, batch, 0), earlier.size)
+  }
+
+  stays_fired(settings, Position {}, earlier, batch, 0)
+  if settings.position_after(Position {}, earlier) is some(position) {
+    moves_on(settings, earlier, position, batch)
+    skips_ahead(settings, earlier, batch)
+    fires_later(settings, position, earlier, batch, 0)
+  }
+}
+
+spec fn are_apart(later: Int?, sooner: Int?, gap: Int) -> Bool {
+  match sooner {
+    some(index) => later is some(trigger) and trigger == index + gap
+    none => later is none
+  }
+}
+
+proof fn stays_fired(
+  settings: Settings,
+  position: Position,
+  earlier: [Access],
+  batch: [Access],
+  index: Int,
+) {
+  decreases earlier.size - index
+  claim if settings.fires_from(position, earlier, index) is some(trigger) {
+    settings.fires_from(position, earlier + batch, index) == trigger
+  }
+
+  if 0 <= index < earlier.size
+      and settings.next_position(position, settings.action(position.state, earlier[index]))
+        is some(next) {
+    stays_fired(settings, next, earlier, batch, index + 1)
+  }
+}
+
+proof fn moves_on(settings: Settings, earlier: [Access], position: Position, batch: [Access]) {
+  require settings.position_after(Position {}, earlier) == position
+  claim settings.position_after(Position {}, earlier + batch)
+    == settings.position_after(position, batch)
+
+  if batch.size > 0 {
+    moves_on(settings, earlier, position, batch[..batch.size - 1])
+  }
+}
+
+proof fn skips_ahead(settings: Settings, earlier: [Access], batch: [Access]) {
+  claim if settings.position_after(Position {}, earlier) is some(position) {
+    settings.fires_from(Position {}, earlier + batch, 0)
+      == settings.fires_from(position, earlier + batch, earlier.size)
+  }
+
+  if earlier.last() is some(last) {
+    prove earlier[..earlier.size - 1] + ([last] + batch) == earlier + batch
+    skips_ahead(settings, earlier[..earlier.size - 1], [last] + batch)
+  }
+}
+
+proof fn fires_later(
+  settings: Settings,
+  position: Position,
+  earlier: [Access],
+  batch: [Access],
+  index: Int,
+) {
+  require index >= 0
+  decreases batch.size - index
+  claim are_apart(
+    settings.fires_from(position, earlier + batch, earlier.size + index),
+    settings.fires_from(position, batch, index),
+    earlier.size,
+  )
+
+  if index < batch.size
+      and settings.next_position(position, settings.action(position.state, batch[index]))
+        is some(next) {
+    fires_later(settings, next, earlier, batch, index + 1)
+  }
+}
