@@ -34,5 +34,8 @@ pub fn compile(request: Request) -> Settings fails Refusal {
     every activity: List<Access> { result.evaluate(activity) == request.evaluate(activity) }
   }
 
+  // The compiler's own claims say when it refuses, and for what.
+  claim same as compiler.compile
+
   compiler.compile(request)
 }

@@ -1,7 +1,9 @@
 // Places a request on the trace unit.
 
+part proofs/compiler
+
 import ./comparators { comparators_for }
-import ./counters { Plan, plan_counters }
+import ./counters { Plan, plan_counters, takes_enough_states, two_counts_fit }
 import ./coverage { Coverage }
 import ./faithful { fire_together, is_faithful }
 import ./refusal { Refusal }
@@ -13,6 +15,22 @@ import ./settings { CounterId, Settings, State, comparator_count, max_counter_hi
 pub fn compile(request: Request) -> Settings fails Refusal {
   claim if succeeds { fire_together(request, result) }
   claim if succeeds { result.kept_after() == request.wanted_after() }
+  claim if states_needed(request) > 8 {
+    fails :states(needed) and needed == states_needed(request)
+  } else if not counts_fit(request, 8) {
+    fails :counters
+  } else if comparators_for(request).size > 8 {
+    fails :comparators(needed) and needed == comparators_for(request).size
+  } else if request.wanted_after() + 1 > 256 {
+    fails :buffer(needed) and needed == request.wanted_after() + 1
+  } else {
+    succeeds
+  }
+
+  // A refusal never overstates the states, so it never turns away counts that would have fit.
+  claim if fails :states(needed) { not counts_fit(request, needed - 1) } by {
+    states_are_needed(request)
+  }
 
   plan = plan_for(request)
   comparators = comparators_for(request)
@@ -29,7 +47,27 @@ pub fn compile(request: Request) -> Settings fails Refusal {
   settings
 }
 
+// A state takes 65,536 hits at most, and never serves two steps.
+pub spec fn states_needed(request: Request) -> Int {
+  request.steps.sum(step => (step.repeats + 65_535) / 65_536)
+}
+
+// Some setting of the two counters makes every step's count, in this many states.
+pub spec fn counts_fit(request: Request, states: Int) -> Bool {
+  any plan: Plan {
+    plan.fits(request.steps.map(step => Int(step.repeats)), states, 65_536)
+  }
+}
+
 fn plan_for(request: Request) -> Plan {
+  claim if states_needed(request) > 8 {
+    fails :states(needed) and needed == states_needed(request)
+  } else if not counts_fit(request, 8) {
+    fails :counters
+  } else {
+    succeeds
+  }
+
   repeats = request.steps.map(step => Int(step.repeats))
 
   // It would need this many states however many counters there were.

@@ -112,3 +112,29 @@ test "a long list of registers shares one comparator" {
   settings = compile(Request(step))
   expect settings.comparator(0)?.mask == 0xffff_ff03 and settings.comparator(1) is none
 }
+
+test "a refusal names the first of states, counters, comparators and buffer" {
+  (is_long, has_odd_counts) = (each(false, true), each(false, true))
+  (is_ragged, keeps_much) = (each(false, true), each(false, true))
+
+  counts: List<u32> = if has_odd_counts { [1000, 10, 37_001, 333] } else { [2, 2, 3, 3] }
+  var request = sequence(counts.map(count => on('a').times(count)))
+  if is_long { request = request.then(on('a').times(5 * 65_536)) }
+  if is_ragged {
+    request = request.reset_on(Pattern.reads().with_value_in(0, 0x5_5554))
+  }
+
+  if keeps_much { request = request.keep_after(300) }
+
+  if is_long {
+    expect compile(request) fails :states(9)
+  } else if has_odd_counts {
+    expect compile(request) fails :counters
+  } else if is_ragged {
+    expect compile(request) fails :comparators(11)
+  } else if keeps_much {
+    expect compile(request) fails :buffer(301)
+  } else {
+    expect compile(request) succeeds
+  }
+}

@@ -261,3 +261,32 @@ proof fn spreads_evenly(
     )
   }
 }
+
+// No state takes more than a full counter's hits.
+internal proof fn takes_enough_states(plan: Plan, repeats: [Int], states: Int) {
+  require plan.fits(repeats, states, 65_536)
+  claim repeats.sum(hits => (hits + 65_535) / 65_536) <= states
+
+  prove every step, split in plan.splits {
+    (repeats[step] + 65_535) / 65_536 <= split.length()
+  } by {
+    prove split.firsts * plan.counters.first <= split.firsts * 65_536
+    prove split.seconds * plan.counters.second <= split.seconds * 65_536
+  }
+}
+
+// Steps that count to the same number can use the same counter, and take one state each.
+internal proof fn two_counts_fit(repeats: [Int], first: Int, second: Int) {
+  require 1 <= first <= 65_536, 1 <= second <= 65_536, repeats.size <= 8
+  require every hits in repeats { hits == 1 or hits == first or hits == second }
+  claim any plan: Plan { plan.fits(repeats, repeats.size, 65_536) }
+
+  splits = repeats.map(hits => Split {
+    singles: Int(hits == 1),
+    firsts: Int(hits != 1 and hits == first),
+    seconds: Int(hits != 1 and hits != first),
+  })
+
+  prove every split in splits { split.length() == 1 }
+  prove (Plan { counters: Counters { first, second }, splits }).fits(repeats, repeats.size, 65_536)
+}
