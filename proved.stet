@@ -1,6 +1,6 @@
 // Laws about several calls, in the crew's terms. This file is only here for its proofs.
 
-import ./src/request { ends_on_first_match }
+import ./src/request { ends_on_first_match, ends_on_last_repeat }
 import ./src/datasheet { fires_on, held, is_listed, records_after }
 import ./src/settings { clear_forgets, fires_as_listed }
 import ./tracetrigger {
@@ -16,6 +16,22 @@ pub fn trigger_on_range(low: u32, high: u32, activity: List<Access>) -> Int? {
   pattern = Pattern.accesses().in_range(low, high)
   proof ends_on_first_match(pattern, activity)
   compile(Request.new(Step.on(pattern))).evaluate(activity)
+}
+
+// "Capture after this happens three times" fires on the third time, and not if there's no third.
+pub fn trigger_on_repeats(pattern: Pattern, times: u32, activity: List<Access>) -> Int? {
+  claim if succeeds {
+    match result {
+      some(position) => 0 <= position < activity.size
+        and pattern.matches(activity[position])
+        and activity[..position].count(access => pattern.matches(access)) == times - 1
+      none => activity.count(access => pattern.matches(access)) < times
+    }
+  }
+
+  request = Request.new(Step.on(pattern).times(times))
+  proof ends_on_last_repeat(request, pattern, times, activity, 0)
+  compile(request).evaluate(activity)
 }
 
 // Whatever the request, the unit never fires on an access that its last step doesn't name, on one

@@ -8,6 +8,7 @@ test "each law covers a request that fits and fires" {
   capture = Capture { before: night[..2], trigger: night[2], after: night[3..4] }
 
   expect trigger_on_range(2, 3, night) == 3
+  expect trigger_on_repeats(Pattern.reads().at(7), 2, night) == 2
   expect trigger_on(request, night) == 2
   expect reload(writes_for(request.keep_after(9)), compile(request)) == compile(request)
   expect watch(request, night, [1, 0, 2]) == (some(2), some(capture))

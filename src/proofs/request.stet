@@ -54,3 +54,30 @@ proof fn ends_on_next_match(request: Request, hit: Pattern, activity: [Access], 
     ends_on_next_match(request, hit, activity, start + 1)
   }
 }
+
+// A request for some hits of one pattern ends on the last of them. So far it has seen `start`
+// accesses.
+pub proof fn ends_on_last_repeat(
+  request: Request,
+  hit: Pattern,
+  repeats: u32,
+  activity: [Access],
+  start: Int,
+) {
+  spec hits = activity[..start].count(access => hit.matches(access))
+
+  require repeats >= 1, 0 <= start <= activity.size, hits < repeats
+  require request == Request.new(Step { hits: [hit], repeats })
+  decreases activity.size - start
+
+  claim match request.ends_from(Progress { hits }, activity, start) {
+    some(position) => 0 <= position < activity.size
+      and hit.matches(activity[position])
+      and activity[..position].count(access => hit.matches(access)) == repeats - 1
+    none => activity.count(access => hit.matches(access)) < repeats
+  }
+
+  if start < activity.size and not (hit.matches(activity[start]) and hits + 1 == repeats) {
+    ends_on_last_repeat(request, hit, repeats, activity, start + 1)
+  }
+}
