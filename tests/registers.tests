@@ -98,3 +98,29 @@ test "a count that takes all of a counter's bits, and a second state, fires on i
   for _ in 0..131_080 { chip.clock(Access { kind: :read, address: 0, value: 0 }) }
   expect chip.fired_at == 131_071
 }
+
+fn listed_name(offset: u32) -> Text {
+  if offset >= 0x200 {
+    place = offset - 0x200
+    kind = ["read", "write", "fetch"][place % 192 / 64]
+    return "ACTION[{place / 192}][{kind}][{place % 64 / 4}]"
+  }
+
+  match offset {
+    0x000 => "CLEAR"
+    0x004 => "AFTER"
+    0x010..=0x014 => "COUNTER[{(offset - 0x010) / 4}]"
+    0x020..=0x03c => "STATE[{(offset - 0x020) / 4}]"
+    0x040..=0x05c => "SOURCE[{(offset - 0x040) / 4}]"
+    0x060..=0x07c => "MASK[{(offset - 0x060) / 4}]"
+    else => "VALUE[{(offset - 0x080) / 4}]"
+  }
+}
+
+test "the listing has every write in order, under its register's name" (seed: u64) {
+  var rng = random.new(seed)
+  settings = Settings.from_writes(any_writes(edit rng))
+  lines = settings.writes()
+    .map(write => "0x{write.offset.hex(3)}  0x{write.value.hex(8)}  {listed_name(write.offset)}\n")
+  expect settings.listing() == lines.join("")
+}
