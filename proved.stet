@@ -87,7 +87,14 @@ pub fn watch(request: Request, night: List<Access>, sizes: List<Size>) -> (Int?,
     }
   }
 
-  settings = compile(request)
+  run_loaded(compile(request), night, sizes)
+}
+
+// Once there are settings, nothing can crash or hang, and so lose the night.
+pub fn run_loaded(settings: Settings, night: List<Access>, sizes: List<Size>) -> (Int?, Capture?) {
+  claim never panics
+  claim terminates
+
   var unit = Unit.new(reload([], settings)), start: Size = 0
   for size in sizes {
     invariant unit.settings() == settings and start <= night.size and unit.night() == night[..start]
