@@ -1,0 +1,41 @@
+// Runs a night of more than 2^32 accesses through the unit as it's really built, with the vector
+// instructions that ordinary tests don't use. The fault comes at the very end.
+
+import tracetrigger { Access, Capture, Pattern, Request, Settings, Step, Unit, compile }
+
+const batch_size = 100_000
+const quiet_batches = 43_000
+const status: u32 = 0x4000_0104
+
+fn reading(value: u32) -> Access { Access { kind: :read, address: status, value } }
+
+// Each quiet batch has two bad readings and then a good one, which starts the count over.
+fn quiet_batch() -> List<Access> {
+  var batch = List.filled_by(batch_size, n => Access { kind: :fetch, address: u32(n), value: 4 })
+  (batch[10], batch[20], batch[30]) = (reading(4), reading(5), reading(0))
+  batch
+}
+
+fn main() -> u8 {
+  readings = Pattern.reads().at(status)
+  step = Step.on(readings.with_bits(4, mask: 4)).times(3).recount_on(readings.with_bits(0, mask: 4))
+  var unit = Unit.new(Settings.from_writes(compile(Request.new(step).keep_after(1)).writes()))
+
+  quiet = quiet_batch()
+  for _ in 0..quiet_batches { unit.feed(quiet) }
+  fault = [4, 5, 6, 7, 8].map(value => reading(u32(value)))
+  unit.feed(fault)
+
+  expected = Capture {
+    before: quiet.last_items(252) + fault[..2],
+    trigger: fault[2],
+    after: fault[3..4],
+  }
+
+  if unit.fired_at != quiet_batches * batch_size + 2 or unit.capture() != expected {
+    Log.line("the unit didn't capture the third bad reading")
+    return 1
+  }
+
+  0
+}
