@@ -15,7 +15,11 @@ internal data Counters { first: Int, second: Int }
 
 internal data Plan { counters: Counters, splits: List<Split> }
 
-internal fn Plan.states(self) -> Int { @splits.sum(split => split.states()) }
+internal fn Plan.states(self) -> Int {
+  claim result == @length()
+
+  @splits.sum(split => split.states())
+}
 
 // The split's states take exactly this many hits.
 spec fn Split.makes(self, hits: Int, counters: Counters) -> Bool {
@@ -39,8 +43,8 @@ internal spec fn Plan.fits(self, repeats: [Int], states: Int, max_hits: Int) -> 
 }
 
 // Returns a plan with the fewest states, or none if no setting of the counters fits.
-internal fn plan_counters(repeats: [Int], states: Int, max_hits: Int) -> Plan? {
-  proved require every hits in repeats { hits >= 1 }
+internal fn plan_counters(repeats: [Int], states: Int, max_hits: Size) -> Plan? {
+  proved require every hits in repeats { 1 <= hits < 1 << 32 }
   claim if result is some(plan) { plan.fits(repeats, states, max_hits) }
   claim every other: Plan {
     if other.fits(repeats, states, max_hits) {
@@ -56,31 +60,21 @@ internal fn plan_counters(repeats: [Int], states: Int, max_hits: Int) -> Plan? {
   listed = candidates(repeats, splits)
   for counters in listed {
     invariant if best is some(plan) { plan.fits(repeats, states, max_hits) }
-    invariant every other: Plan {
-      every tried in listed {
-        if not _rest.has(tried)
-            and other.fits(repeats, states, max_hits)
-            and other.is_matched_by(tried, repeats, max_states, max_hits) {
-          best is some(plan) and plan.length() <= other.length()
-        }
-      }
+    invariant every tried in listed {
+      _rest.has(tried)
+        or take_at_least(tried, repeats, max_states, max_hits, best?.length() else states + 1)
     }
 
     if not (1 <= counters.first <= max_hits and 1 <= counters.second <= max_hits) { continue }
     plan = plan_with(counters, repeats, max_states) else continue
-    prove every other: Plan {
-      if other.is_matched_by(counters, repeats, max_states, max_hits) {
-        plan.length() <= other.length()
-      }
-    }
-
+    proof shortest_splits_are_best(plan, repeats, max_states, max_hits)
+    spec shorter = min(best?.length() else states + 1, plan.length())
     if plan.states() <= states and plan.states() < (best?.states() else states + 1) { best = plan }
+    prove (best?.length() else states + 1) == shorter
   }
 
   prove every other: Plan {
-    if other.fits(repeats, states, max_hits) {
-      any counters in listed { other.is_matched_by(counters, repeats, max_states, max_hits) }
-    }
+    if other.fits(repeats, states, max_hits) { (best?.length() else states + 1) <= other.length() }
   } by {
     candidates_are_enough(listed, splits, other, repeats, states, max_hits)
   }

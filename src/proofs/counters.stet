@@ -152,17 +152,36 @@ spec fn Plan.is_matched_by(
     }
 }
 
+// No plan that these counters match is shorter than this.
+spec fn take_at_least(
+  counters: Counters,
+  repeats: [Int],
+  max_states: Int,
+  max_hits: Int,
+  length: Int,
+) -> Bool {
+  every plan: Plan {
+    if plan.is_matched_by(counters, repeats, max_states, max_hits) { length <= plan.length() }
+  }
+}
+
+proof fn shortest_splits_are_best(plan: Plan, repeats: [Int], max_states: Int, max_hits: Int) {
+  require plan.splits.size == repeats.size
+  require every step, split in plan.splits { split.is_shortest(repeats[step], plan.counters) }
+  claim take_at_least(plan.counters, repeats, max_states, max_hits, plan.length())
+}
+
 proof fn candidates_are_enough(
   listed: Set<Counters>,
   splits: [Split],
   plan: Plan,
   repeats: [Int],
   states: Int,
-  max_hits: Int,
+  max_hits: Size,
 ) {
   spec max_states = states - repeats.size + 1
 
-  require plan.fits(repeats, states, max_hits), every hits in repeats { hits >= 1 }
+  require plan.fits(repeats, states, max_hits), every hits in repeats { 1 <= hits < 1 << 32 }
   require every split: Split { splits.has(split) == split.is_counted(max_states) }
   require has_enough(listed, repeats, splits)
 
@@ -227,9 +246,9 @@ proof fn spreads_evenly(
   lead: Split,
   lead_hits: Int,
   split: Split,
-  hits: Int,
+  hits: Size,
   counters: Counters,
-  max_hits: Int,
+  max_hits: Size,
   even: Counters,
 ) {
   spec share = (lead_hits - lead.singles) / lead.counted()
