@@ -70,6 +70,8 @@ internal fn plan_counters(repeats: [Int], states: Int, max_hits: Size) -> Plan? 
     proof shortest_splits_are_best(plan, repeats, max_states, max_hits)
     spec shorter = min(best?.length() else states + 1, plan.length())
     if plan.states() <= states and plan.states() < (best?.states() else states + 1) { best = plan }
+
+    // The best only gets shorter, so what held for the earlier settings still does.
     prove (best?.length() else states + 1) == shorter
   }
 
@@ -126,11 +128,7 @@ fn counted_splits(max_states: Int) -> List<Split> {
 
   var splits = List<Split>()
   for singles in 0..max_states {
-    invariant has_splits_before(splits, max_states, singles, 0, 0)
-
     for firsts in 0..max_states - singles + 1 {
-      invariant has_splits_before(splits, max_states, singles, firsts, 0)
-
       for seconds in 0..max_states - singles - firsts + 1 {
         invariant has_splits_before(splits, max_states, singles, firsts, seconds)
 
@@ -163,9 +161,6 @@ fn solve(a_hits: Int, a: Split, b_hits: Int, b: Split) -> Counters? {
         and second % determinant == 0
         and second / determinant == counters.second
     }
-  } by {
-    divides_exactly(determinant, counters.first)
-    divides_exactly(determinant, counters.second)
   }
 
   if first % determinant != 0 or second % determinant != 0 { return none }
@@ -193,8 +188,6 @@ fn shortest_split(hits: Int, counters: Counters, max_states: Int) -> Split? {
 
   var best: Split? = none
   for seconds in 0..max_states + 1 {
-    invariant is_best_so_far(best, hits, counters, max_states, seconds, 0)
-
     for firsts in 0..max_states - seconds + 1 {
       invariant is_best_so_far(best, hits, counters, max_states, seconds, firsts)
 

@@ -29,10 +29,6 @@ internal fn Scanner.new(settings: Settings) -> Scanner {
 
   var lanes = Lanes {}
   for id in 0..comparator_count {
-    invariant every other in 0..comparator_count {
-      lanes.holds(other, if other < id { settings.comparator(other) } else { none })
-    }
-
     comparator = settings.comparator(id) else continue
     lanes.values[id] = comparator.value
     match comparator.lines {

@@ -52,8 +52,6 @@ pub fn Settings.writes(self) -> List<Write> {
 
   var writes: List<Write> = [Write { offset: clear_register * 4, value: 1 }]
   for index, value in @registers {
-    invariant writes.first() == (Write { offset: 0x000, value: 1 })
-    invariant every write in writes { is_listed(write) }
     invariant every other in 0..register_count {
       held(writes, 4 * other) == if other < index { @registers[other] } else { 0 }
     }
@@ -71,10 +69,7 @@ pub fn Settings.from_writes(writes: [Write]) -> Settings fails BadWrite {
   claim if succeeds { result.is_held_after(writes) }
 
   var settings = Settings.cleared()
-  for at, write in writes {
-    invariant every done in writes[..at] { is_listed(done) }
-    invariant settings.is_held_after(writes[..at])
-
+  for write in writes {
     if write.offset % 4 != 0 { fail :no_register(write) }
     index = Int(write.offset / 4)
     bank = bank_of(index) else fail :no_register(write)

@@ -2,6 +2,7 @@
 
 part of compiler
 
+// No setting of the counters gets by with fewer.
 proof fn states_are_needed(request: Request) {
   claim not counts_fit(request, states_needed(request) - 1)
 
@@ -24,6 +25,4 @@ pub proof fn shared_counts_fit(request: Request, first: Int, second: Int) {
   claim if compile(request) fails refusal { refusal is :comparators(_) | :buffer(_) }
 
   two_counts_fit(request.steps.map(step => Int(step.repeats)), first, second)
-  prove states_needed(request) <= 8
-  prove counts_fit(request, 8)
 }

@@ -66,11 +66,6 @@ spec fn fix(a_hits: Int, a: Split, b_hits: Int, b: Split, counters: Counters) ->
   a.makes(a_hits, counters) and b.makes(b_hits, counters) and not a.has_ratio_of(b)
 }
 
-proof fn divides_exactly(divisor: Int, quotient: Int) {
-  require divisor != 0
-  claim (divisor * quotient) % divisor == 0 and (divisor * quotient) / divisor == quotient
-}
-
 spec fn is_solution(
   counters: Counters,
   repeats: [Int],
@@ -197,14 +192,8 @@ proof fn candidates_are_enough(
     if plan.splits.find_where(split => not split.has_ratio_of(lead)) is some(second) {
       // Two ratios fix both counters, so the plan's own are listed.
       other = plan.splits[second]
-      prove other.is_counted(max_states) and first < second
-      prove splits.has(other)
-      prove fix(repeats[second], other, repeats[first], lead, plan.counters)
-      prove repeats[..second].has(repeats[first])
       prove is_solution(plan.counters, repeats, second, other, splits)
-      prove is_proposed(plan.counters, repeats, second, other, splits)
       prove listed.has(plan.counters)
-      prove plan.is_matched_by(plan.counters, repeats, max_states, max_hits)
     } else {
       // With one ratio, every step's counted states average the same number of hits.
       share = (repeats[first] - lead.singles) / lead.counted()
@@ -215,19 +204,14 @@ proof fn candidates_are_enough(
         Counters { first: share + 1, second: share }
       }
 
-      prove is_proposed(even, repeats, first, lead, splits)
       prove listed.has(even)
       prove every step, split in plan.splits { can_make(repeats[step], even, split.length()) } by {
         spreads_evenly(lead, repeats[first], split, repeats[step], plan.counters, max_hits, even)
       }
-
-      prove plan.is_matched_by(even, repeats, max_states, max_hits)
     }
   } else {
-    // No step uses a counter.
-    unused = Counters { first: 1, second: 1 }
-    prove every step, split in plan.splits { split.makes(repeats[step], unused) }
-    prove plan.is_matched_by(unused, repeats, max_states, max_hits)
+    // No step uses a counter, so any setting will do.
+    prove plan.is_matched_by(Counters { first: 1, second: 1 }, repeats, max_states, max_hits)
   }
 }
 
@@ -267,10 +251,8 @@ proof fn spreads_evenly(
   claim can_make(hits, even, split.length())
 
   counted_hits = hits - split.singles
-  prove split.counted() <= counted_hits
   prove counted_hits * lead.counted() == (lead_hits - lead.singles) * split.counted()
   prove share * split.counted() <= counted_hits <= (share + 1) * split.counted()
-  prove counted_hits <= max_hits * split.counted()
   extra = counted_hits - share * split.counted()
   if share == max_hits {
     prove (Split { singles: split.singles, firsts: split.counted(), seconds: 0 }).makes(hits, even)
@@ -285,13 +267,6 @@ proof fn spreads_evenly(
 internal proof fn takes_enough_states(plan: Plan, repeats: [Int], states: Int) {
   require plan.fits(repeats, states, 65_536)
   claim repeats.sum(hits => (hits + 65_535) / 65_536) <= states
-
-  prove every step, split in plan.splits {
-    (repeats[step] + 65_535) / 65_536 <= split.length()
-  } by {
-    prove split.firsts * plan.counters.first <= split.firsts * 65_536
-    prove split.seconds * plan.counters.second <= split.seconds * 65_536
-  }
 }
 
 // Steps that count to the same number can use the same counter, and take one state each.
@@ -306,6 +281,5 @@ internal proof fn two_counts_fit(repeats: [Int], first: Int, second: Int) {
     seconds: Int(hits != 1 and hits != first),
   })
 
-  prove every split in splits { split.length() == 1 }
   prove (Plan { counters: Counters { first, second }, splits }).fits(repeats, repeats.size, 65_536)
 }

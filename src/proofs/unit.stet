@@ -15,7 +15,6 @@ proof fn carries_on(settings: Settings, earlier: [Access], batch: [Access]) {
 
   stays_fired(settings, Position {}, earlier, batch, 0)
   if settings.position_after(Position {}, earlier) is some(position) {
-    moves_on(settings, earlier, position, batch)
     skips_ahead(settings, earlier, batch)
     fires_later(settings, position, earlier, batch, 0)
   }
@@ -47,16 +46,6 @@ proof fn stays_fired(
   }
 }
 
-proof fn moves_on(settings: Settings, earlier: [Access], position: Position, batch: [Access]) {
-  require settings.position_after(Position {}, earlier) == position
-  claim settings.position_after(Position {}, earlier + batch)
-    == settings.position_after(position, batch)
-
-  if batch.size > 0 {
-    moves_on(settings, earlier, position, batch[..batch.size - 1])
-  }
-}
-
 proof fn skips_ahead(settings: Settings, earlier: [Access], batch: [Access]) {
   claim if settings.position_after(Position {}, earlier) is some(position) {
     settings.fires_from(Position {}, earlier + batch, 0)
@@ -64,7 +53,6 @@ proof fn skips_ahead(settings: Settings, earlier: [Access], batch: [Access]) {
   }
 
   if earlier.last() is some(last) {
-    prove earlier[..earlier.size - 1] + ([last] + batch) == earlier + batch
     skips_ahead(settings, earlier[..earlier.size - 1], [last] + batch)
   }
 }
