@@ -67,13 +67,37 @@ The unit takes 2 to 4 ns for each access on one core, so a ten-hour night at a m
 
 ## What's proved
 
-- If `compile` returns settings, `settings.evaluate` fires on exactly the access that `request.evaluate` does, for all activity. The searches aren't proved. Their answer is checked on every call, and it's proved that settings which pass that check agree with the request. Settings that failed would be a panic.
-- The address calls match exactly the addresses that they name. Settings that are compiled for one range fire on the first access inside it, and on none outside it.
+These hold for all inputs. proved.stet has the laws that span several calls.
+
+**The trigger**
+- If `compile` returns settings, a unit that's loaded from their writes fires on exactly the access that `request.evaluate` finds, however the activity is cut into batches. So does `settings.evaluate`.
+- Each `Pattern` call matches exactly the kinds, addresses, values or bits that it names, and fails only for a backward range or bits outside its mask.
+- Settings for one range fire on the first access inside it, and on none outside it. Settings for n hits of one pattern fire on the nth.
 - Compiled settings never fire on an access that isn't a hit of the last step, on one that should reset or recount, or after fewer accesses than the repeats add up to.
+
+**The registers**
+- The writes read back as the same settings, whatever valid writes came before them. `from_writes` accepts just the registers and bits that REGISTERS.md lists.
+- Read by the rules of REGISTERS.md, a request's writes fire where the request does, and set AFTER to what it asked for. src/datasheet.stet restates those rules for the proof.
+
+**The capture**
+- After any batches, a unit has a capture only if it has fired, and then always does. That's the trigger, the accesses that have followed it up to the number asked for, and those just before it, up to 256 in all. `has_stopped` is true once all that were asked for have followed.
+- Loading settings from their writes, feeding a night in batches and reading the capture never panics or hangs, for any night that would fit in a list.
+
+**Refusals**
+- A request is refused only if a resource runs out, and the refusal names the first of states, counters, comparators and buffer.
+- `:states(n)` means that the steps take at least n states, and `:counters` that no setting of the two counters makes the counts in 8. Both take each step to have a chain of states of its own. `:buffer(n)` counts the trigger and the accesses that are wanted after it.
+- Up to eight steps whose counts are 1 or either of two numbers up to 65,536 are never refused for states or counters.
+- `:comparators(n)` means only that the search came back with n, which is more than 8. It isn't proved that fewer wouldn't do, and sometimes they would (see "What fits").
+
+## What's checked on every call
+
+The search for comparators, and the code that fills in the states and tables, aren't proved. `compile` checks their answer, and it's proved that settings which pass that check agree with the request. Settings that failed would be a panic, so what's proved of `compile` is about the calls that return.
 
 ## What's only tested
 
-- That requests which should fit do, that the check never fails, and that a refusal names the right resource. The searches for blocks and counters are compared with brute force on small cases.
-- That `request.evaluate` and the value calls mean what this page says. They're compared with a separate model on generated requests.
-- That the fast `Unit` agrees with `settings.evaluate`, and that its capture is right for any batches.
-- That the register writes read back as the same settings.
+- That `compile` never panics or hangs, on generated requests.
+- That steps share comparators. Generated requests take at most one for each word, aligned block or bit test that they watch, and a step that comes again takes no more. The search for blocks is compared with brute force on small cases.
+- That `request.evaluate` means what this page says for several steps, alternatives, resets and recounts. It's compared with a separate model on generated requests.
+- That src/datasheet.stet says what REGISTERS.md does. tests/chip.tests is a second reading of that page, and is compared with `Unit` on compiled and on arbitrary writes.
+- The text of the listing and of the messages, and which kind of `BadWrite` is given.
+- The optimized build, on one night of 4.3 billion accesses (test/long_night.sh).
