@@ -3,7 +3,6 @@
 
 part proofs/scanner
 
-import arrays
 import ./action { Action }
 import ./bus { Access, Kind }
 import ./settings {
@@ -42,7 +41,11 @@ internal fn Scanner.new(settings: Settings) -> Scanner {
     invariant tables.size == state
       and every done in 0..state { is_unpacked(tables[done], settings, done) }
 
-    tables.push(arrays.map([Kind.read, :write, :fetch], kind => unpack(settings, state, kind)))
+    tables.push([
+      unpack(settings, state, :read),
+      unpack(settings, state, :write),
+      unpack(settings, state, :fetch),
+    ])
   }
 
   Scanner { settings, lanes, tables }
