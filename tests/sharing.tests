@@ -50,6 +50,13 @@ fn any_step(edit rng: Rng, things: [Thing]) -> Step {
   step
 }
 
+fn sequence(steps: [Step], resets: [Pattern]) -> Request {
+  var request = Request.new(steps[0])
+  for step in steps[1..] { request = request.then(step) }
+  for reset in resets { request = request.reset_on(reset) }
+  request
+}
+
 // A register is only written if it isn't zero, so these are the comparators that are switched on.
 fn comparators_in(settings: Settings) -> Int {
   settings.writes().count(write => 0x040 <= write.offset < 0x060)
@@ -61,10 +68,7 @@ test "eight steps take one comparator at most for each thing that they watch" (s
   things = List.filled_by(1 + rng.below(8), _ => any_thing(edit rng, base))
   counts = [1, 1 + rng.below(65_536), 1 + rng.below(65_536)]
   steps = List.filled_by(8, _ => any_step(edit rng, things).times(u32(counts[rng.below(3)])))
-
-  var request = Request.new(steps[0])
-  for step in steps[1..] { request = request.then(step) }
-  expect comparators_in(compile(request)) <= things.size
+  expect comparators_in(compile(sequence(steps, []))) <= things.size
 }
 
 // Counts them even if there are too many.
@@ -90,4 +94,75 @@ test "a step that comes again takes no more comparators, however ragged its rang
 
   once = Request.new(first).then(second)
   expect comparators_needed(once.then(first).then(second)) == comparators_needed(once)
+}
+
+// Lists every word that differs from one word only in some bits, so one comparator can watch them
+// all. The lists of one base often overlap, or lie side by side.
+fn any_list(edit rng: Rng, base: u32, accesses: Pattern) -> List<Pattern> {
+  var words: List<u32> = [base ^ u32(rng.below(1 << rng.below(5)))]
+  for bit in 0..6 {
+    if rng.chance(0.4) { words += words.map(word => word ^ (u32(1) << bit)) }
+  }
+
+  is_of_values = rng.chance(0.25)
+  words.map(word => if is_of_values { accesses.with_value(word) } else { accesses.at(word) })
+}
+
+fn on_any(hits: [Pattern]) -> Step {
+  var step = Step.on(hits[0])
+  for hit in hits[1..] { step = step.or_on(hit) }
+  step
+}
+
+test "lists that take one comparator each take no more together, wherever they're used" (
+  seed: u64,
+) {
+  var rng = random.new(seed)
+  base = u32.wrap(rng.next())
+  var steps = List<Step>(), resets = List<Pattern>(), lists = 0
+
+  if rng.chance(0.3) {
+    resets = any_list(edit rng, base, Pattern.writes())
+    lists += 1
+  }
+
+  for _ in 0..1 + rng.below(8) {
+    var step = on_any(any_list(edit rng, base, Pattern.writes()))
+    lists += 1
+
+    // A step may have a second list of hits, for other kinds, and lists that recount and reset.
+    for use in 0..3 {
+      if rng.chance(0.75) { continue }
+      for pattern in any_list(edit rng, base, Pattern.accesses()) {
+        step = match use {
+          0 => step.or_on(pattern)
+          1 => step.recount_on(pattern)
+          else => step.reset_on(pattern)
+        }
+      }
+
+      lists += 1
+    }
+
+    steps.push(step)
+  }
+
+  expect comparators_needed(sequence(steps, resets)) <= lists
+}
+
+test "a request takes no more comparators than its steps and its resets do alone" (seed: u64) {
+  var rng = random.new(seed)
+  base = u32.wrap(rng.next())
+  var parts = List<List<Pattern>>()
+  for _ in 0..2 + rng.below(4) {
+    var patterns = any_list(edit rng, base, Pattern.writes())
+    (a, b) = (base ^ u32(rng.below(64)), base ^ u32(rng.below(64)))
+    things: List<Thing> = [:addresses(min(a, b), max(a, b)), any_thing(edit rng, base)]
+    if rng.chance(0.4) { patterns.push(any_pattern(edit rng, things)) }
+    parts.push(patterns)
+  }
+
+  together = sequence(parts[1..].map(part => on_any(part)), parts[0])
+  expect comparators_needed(together)
+    <= parts.sum(part => comparators_needed(Request.new(on_any(part))))
 }
