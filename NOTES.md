@@ -9,7 +9,7 @@
 1. The trigger fires on exactly the access that my request describes: never earlier, never later, and never on a night when it didn't happen.
 2. My address range is never widened, or narrowed, to make it fit.
 3. If my request can't be placed, I get no settings, and I'm told which resource ran out.
-4. Steps that watch the same thing, or count to the same number, share the hardware for it.
+4. Steps that watch the same thing, or count to the same number, share the hardware for it. Sharing never takes more comparators than keeping the steps apart would.
 5. The register writes that I'm given are the whole trigger. A unit that's loaded from them alone does the same thing.
 6. The capture is the accesses around the trigger, however the night's activity was cut into batches.
 

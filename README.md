@@ -59,7 +59,9 @@ An access does one thing at most. A reset beats a recount, which beats a hit. A 
 
 ## What fits
 
-- **Comparators** are shared by the whole request. Its addresses and values take the fewest aligned blocks that tell them apart, and a block may be a hole in another, so 0x1001 to 0x1fff takes two. Blocks that differ in one bit are then merged. Each different `with_bits` test takes a comparator, though one bit's set and clear share. Other masks aren't searched, and a pattern that another makes redundant may still take comparators, so a refused request may still fit if you restate it.
+- **Comparators** are shared by the whole request. Its addresses and values take the fewest aligned blocks that tell them apart, and a block may be a hole in another, so 0x1001 to 0x1fff takes two. Blocks that differ in one bit are then merged. Each different `with_bits` test takes a comparator, though one bit's set and clear share.
+  - A request never takes more than its steps and its resets would side by side, nor a step more than its hits, recounts and resets would.
+  - Other masks aren't searched, and a pattern that another makes redundant may still take comparators, so a refused request may still fit if you restate it.
 - **Counters** count up to 65,536, and steps with the same count share one. A third count, or a larger one, is made from spare states, as 107 is from 100 and 7. It's refused only if no setting of the counters fits.
 - **States:** every step takes at least one.
 
@@ -96,7 +98,7 @@ The search for comparators, and the code that fills in the states and tables, ar
 ## What's only tested
 
 - That `compile` never panics or hangs, on generated requests.
-- That steps share comparators. Generated requests take at most one for each word, aligned block or bit test that they watch, and a step that comes again takes no more. The search for blocks is compared with brute force on small cases.
+- That steps share comparators. Generated requests take at most one for each word, aligned block or bit test that they watch, and no more than their parts do alone. A step that comes again takes no more. The search for blocks is compared with brute force on small cases.
 - That `request.evaluate` means what this page says for several steps, alternatives, resets and recounts. It's compared with a separate model on generated requests.
 - That src/datasheet.stet says what REGISTERS.md does. tests/chip.tests is a second reading of that page, and is compared with `Unit` on compiled and on arbitrary writes.
 - The text of the listing and of the messages, and which kind of `BadWrite` is given.

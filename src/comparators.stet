@@ -1,7 +1,8 @@
 // Chooses comparators whose outputs are enough to tell what any access does in any step.
 //
 // The comparators aren't chosen for one pattern at a time. All of a request's ranges on one set of
-// lines are considered together, so steps share whatever they can.
+// lines are considered together, so steps share whatever they can. Where its parts take fewer side
+// by side, they're placed that way.
 
 import ./action { Action }
 import ./blocks { Run, separating_blocks }
@@ -12,20 +13,67 @@ import ./settings { Comparator }
 
 // The list may be longer than the unit has room for.
 internal fn comparators_for(request: Request) -> List<Comparator> {
+  causes = causes_of(request)
+  Lines.all.flat_map(lines => fewest_comparators(causes, lines).into_list())
+}
+
+// During the step, an access that matches the pattern leads to the action. `owner` is the step that
+// named the pattern, or none if the request did.
+data Cause { step: Int, owner: Int?, action: Action, pattern: Pattern }
+
+fn causes_of(request: Request) -> List<Cause> {
+  var causes = List<Cause>()
+  for step, current in request.steps {
+    causes += current.hits.map(pattern => Cause { step, owner: step, action: :count, pattern })
+      + current.recounts.map(pattern => Cause { step, owner: step, action: :recount, pattern })
+      + current.resets.map(pattern => Cause { step, owner: step, action: :reset, pattern })
+      + request.resets.map(pattern => Cause { step, owner: none, action: :reset, pattern })
+  }
+
+  causes
+}
+
+// Pooling can cost more than it saves. A list of registers merges into one mask, but not once
+// another part's address has cut a hole in it. So this also tries the parts side by side.
+fn fewest_comparators(causes: [Cause], lines: Lines) -> Set<Comparator> {
+  pooled = pooled_comparators(causes, lines)
+  parts = parts_of(causes, lines)
+  if parts.size == 1 { return pooled }
+
+  var apart = Set<Comparator>()
+
+  // allow(may-not-terminate): each of the three ways to divide can only be used once.
+  for part in parts { apart.add_all(fewest_comparators(part, lines)) }
+  if apart.size < pooled.size { apart } else { pooled }
+}
+
+// Divides a request into its steps and its resets, a step into its hits, recounts and resets, and
+// one of those into the patterns that differ only in their ranges on these lines.
+fn parts_of(causes: [Cause], lines: Lines) -> List<List<Cause>> {
+  by_owner = causes.group_by(cause => cause.owner)
+  if by_owner.size > 1 { return by_owner.values() }
+
+  by_action = causes.group_by(cause => cause.action)
+  if by_action.size > 1 { return by_action.values() }
+
+  causes.group_by(cause => (copy cause.pattern.kinds, other_checks(cause.pattern, lines))).values()
+}
+
+fn pooled_comparators(causes: [Cause], lines: Lines) -> Set<Comparator> {
   var chosen = Set<Comparator>()
-  for lines in Lines.all {
-    for block in separating_blocks(runs_of(rules_for(request, lines))) {
-      chosen.add(comparator(lines, block.mask, block.value))
+  for block in separating_blocks(runs_of(rules_for(causes, lines))) {
+    chosen.add(comparator(lines, block.mask, block.value))
+  }
+
+  for cause in causes {
+    for check in cause.pattern.checks {
+      if check.lines == lines and not check.span.is_range() and check.span.mask != 0 {
+        chosen.add(comparator(lines, check.span.mask, check.span.low))
+      }
     }
   }
 
-  for check in request.checks() {
-    if not check.span.is_range() and check.span.mask != 0 {
-      chosen.add(comparator(check.lines, check.span.mask, check.span.low))
-    }
-  }
-
-  chosen.into_list()
+  chosen
 }
 
 // A comparator that asks whether a bit is set also answers whether it's clear.
@@ -40,27 +88,24 @@ data Context { step: Int, kind: Kind, checks: List<Check> }
 data Rule { context: Int, action: Action, ranges: List<Check> }
 
 // The rules are in order of context, and each context's strongest action comes first.
-fn rules_for(request: Request, lines: Lines) -> List<Rule> {
+fn rules_for(causes: [Cause], lines: Lines) -> List<Rule> {
   var contexts = Map<Context, Int>(), rules = List<Rule>()
-  for step in 0..request.steps.size {
-    for (action, pattern) in triggers(request, step) {
-      ranges = pattern.checks.filter(check => is_range_on(check, lines))
-      others = pattern.checks.filter(check => not is_range_on(check, lines)).sorted_by(check_order)
-      for kind in pattern.kinds {
-        context = contexts.get_or_insert(Context { step, kind, checks: copy others }, contexts.size)
-        rules.push(Rule { context, action, ranges })
-      }
+  for cause in causes {
+    Cause { step, action, pattern, .. } = cause
+    ranges = pattern.checks.filter(check => is_range_on(check, lines))
+    others = other_checks(pattern, lines)
+    for kind in pattern.kinds {
+      context = contexts.get_or_insert(Context { step, kind, checks: copy others }, contexts.size)
+      rules.push(Rule { context, action, ranges })
     }
   }
 
   rules.sorted_by(rule => (rule.context, -Int(rule.action)))
 }
 
-fn triggers(request: Request, step: Int) -> List<(Action, Pattern)> {
-  current = request.steps[step]
-  current.hits.map(pattern => (Action.count, pattern))
-    + current.recounts.map(pattern => (Action.recount, pattern))
-    + (current.resets + request.resets).map(pattern => (Action.reset, pattern))
+// They're sorted, so that the order of the pattern's calls doesn't matter.
+fn other_checks(pattern: Pattern, lines: Lines) -> List<Check> {
+  pattern.checks.filter(check => not is_range_on(check, lines)).sorted_by(check_order)
 }
 
 fn is_range_on(check: Check, lines: Lines) -> Bool {
