@@ -74,6 +74,7 @@ These hold for all inputs. proved.stet has the laws that span several calls.
 **The trigger**
 - If `compile` returns settings, a unit that's loaded from their writes fires on exactly the access that `request.evaluate` finds, however the activity is cut into batches. So does `settings.evaluate`.
 - Each `Pattern` call matches exactly the kinds, addresses, values or bits that it names, and fails only for a backward range or bits outside its mask.
+- Each `Step` and `Request` call stores what it's given, and keeps all that earlier calls said, except that a second `times` or `keep_after` replaces the first. Only `times(0)` fails.
 - Settings for one range fire on the first access inside it, and on none outside it. Settings for n hits of one pattern fire on the nth.
 - Compiled settings never fire on an access that isn't a hit of the last step, on one that should reset or recount, or after fewer accesses than the repeats add up to.
 

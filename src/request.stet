@@ -1,5 +1,8 @@
 // A request is a sequence of steps. This module says what one means, without any thought for the
 // trace unit, so it's the reference that the compiled trigger has to agree with.
+//
+// The trigger is only proved to agree with the request as it's stored. So each call that builds one
+// claims that it adds what it's given, and forgets nothing that an earlier call said.
 
 part proofs/request
 
@@ -16,15 +19,24 @@ pub type Step {
   internal readonly resets: List<Pattern> = [],
 } where repeats >= 1
 
-pub fn Step.on(take hit: Pattern) -> Step { Step { hits: [hit] } }
+pub fn Step.on(take hit: Pattern) -> Step {
+  claim result == (Step { hits: [old hit], repeats: 1, recounts: [], resets: [] })
+
+  Step { hits: [hit] }
+}
 
 // An access that matches several of a step's patterns is still one hit.
 pub fn Step.or_on(take self, take hit: Pattern) -> Step {
+  claim result == (Step { ..old self, hits: old @hits + [old hit] })
+
   @hits.push(hit)
   self
 }
 
 pub fn Step.times(take self, repeats: u32) -> Step fails Invalid {
+  claim fails == (repeats == 0)
+  claim if succeeds { result == (Step { ..old self, repeats }) }
+
   if repeats == 0 { fail :zero_repeats }
   @repeats = repeats
   self
@@ -32,12 +44,16 @@ pub fn Step.times(take self, repeats: u32) -> Step fails Invalid {
 
 // While this step is waited for, the pattern makes it forget its hits. Earlier steps stay done.
 pub fn Step.recount_on(take self, take pattern: Pattern) -> Step {
+  claim result == (Step { ..old self, recounts: old @recounts + [old pattern] })
+
   @recounts.push(pattern)
   self
 }
 
 // While this step is waited for, the pattern starts the whole request over.
 pub fn Step.reset_on(take self, take pattern: Pattern) -> Step {
+  claim result == (Step { ..old self, resets: old @resets + [old pattern] })
+
   @resets.push(pattern)
   self
 }
@@ -48,16 +64,24 @@ pub type Request {
   internal readonly kept_after: u32 = 128,
 } where steps.size >= 1
 
-pub fn Request.new(take first: Step) -> Request { Request { steps: [first] } }
+pub fn Request.new(take first: Step) -> Request {
+  claim result == (Request { steps: [old first], resets: [], kept_after: 128 })
+
+  Request { steps: [first] }
+}
 
 // The access that finishes one step is never also a hit of the next.
 pub fn Request.then(take self, take next: Step) -> Request {
+  claim result == (Request { ..old self, steps: old @steps + [old next] })
+
   @steps.push(next)
   self
 }
 
 // The pattern starts the request over during any step, including those that are added later.
 pub fn Request.reset_on(take self, take pattern: Pattern) -> Request {
+  claim result == (Request { ..old self, resets: old @resets + [old pattern] })
+
   @resets.push(pattern)
   self
 }
@@ -65,6 +89,7 @@ pub fn Request.reset_on(take self, take pattern: Pattern) -> Request {
 // How many accesses to capture after the trigger. The rest of the buffer has those before it.
 pub fn Request.keep_after(take self, count: u32) -> Request {
   claim result.wanted_after() == count
+  claim result.steps == old @steps and result.resets == old @resets
 
   @kept_after = count
   self

@@ -47,3 +47,25 @@ test "the access that resets isn't a hit of the first step" {
 }
 
 expect on('a').times(0) fails :zero_repeats
+
+test "every reset and recount applies, however many are named" {
+  (first, second) = (letter('r'), letter('s'))
+  step = on('a').times(2)
+  request = each(
+    Request(step.recount_on(first).recount_on(second)),
+    Request(step.reset_on(first).reset_on(second)),
+    Request(step).reset_on(first).reset_on(second),
+  )
+
+  expect request.evaluate(activity("arasaa")) == 5
+}
+
+test "a count that's given last keeps the step's alternatives, recounts and resets" {
+  step = on('a').or_on(letter('b')).recount_on(letter('k')).reset_on(letter('r')).times(2)
+  expect Request(on('s')).then(step).evaluate(activity("sakbraasab")) == 9
+}
+
+test "what's kept after the trigger can be given before the other calls" {
+  expect Request(on('a')).keep_after(3).then(on('b')).reset_on(letter('r'))
+    == Request(on('a')).then(on('b')).reset_on(letter('r')).keep_after(3)
+}
