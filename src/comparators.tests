@@ -46,3 +46,9 @@ test "two ranges that meet share the comparators at their edge" {
 test "an edge that a reset hides needs no comparator" {
   expect needed(Step.on(writes_in(0x100, 0x1d5)).reset_on(writes_in(0x180, 0x1ff))) == 2
 }
+
+test "an alternative with a test of its own doesn't break up a list" {
+  var step = Step.on(letter(0x10).with_bits(1, mask: 1)).or_on(letter(0))
+  for address in u8(1)..16 { step = step.or_on(letter(4 * address)) }
+  expect needed(step.or_on(letter(0x11).with_bits(1, mask: 1))) == 3
+}
