@@ -93,11 +93,14 @@ test "the buffer has to hold the trigger and all that's kept after it" {
   expect compile(Request(on('a')).keep_after(256)) fails :buffer(257)
 }
 
-test "a refusal names its resource" {
-  expect "{Refusal.comparators(9)}" == "out of comparators: the request needs 9, and the unit has 8"
+// A restated request may take fewer states or comparators, so those mustn't be given as its needs.
+test "a refusal names its resource, and says what its number counts" {
+  expect "{Refusal.comparators(9)}"
+    == "out of comparators: the best placement found takes 9, and the unit has 8"
   expect "{Refusal.buffer(257)}".starts_with("out of buffer")
   expect "{Refusal.counters}".starts_with("out of counters")
-  expect "{Refusal.states(9)}" == "out of states: the request needs at least 9, and the unit has 8"
+  expect "{Refusal.states(9)}"
+    == "out of states: the steps as written take at least 9, and the unit has 8"
 }
 
 // compile panics if its own settings fail their check, so this tries it on far-flung numbers.
