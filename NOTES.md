@@ -3,7 +3,7 @@
 ## Open questions
 - SPEC.md doesn't say what a "reset" is. Here it's a bus access that the crew names, which either starts the whole sequence over or starts one step's count over. If they mean the controller's reset line, they can name the fetch of its reset vector.
 - SPEC.md doesn't say what happens when one access is both a hit and a reset. Here the reset wins, and the access isn't counted, not even by the first step.
-- SPEC.md doesn't say how hard to try before a request "can't be placed". README.md says which placements are searched. What a refusal says that the request "needs" is for those placements: nine steps on one address are refused for states, though `times(9)` fits, and cleverer masks may take fewer comparators.
+- SPEC.md doesn't say how hard to try before a request "can't be placed". README.md says which placements are searched. A refusal's number is for those placements: nine steps on one address are refused for states, though `times(9)` fits, and cleverer masks may take fewer comparators.
 
 ## Rules that must always hold
 1. The trigger fires on exactly the access that my request describes: never earlier, never later, and never on a night when it didn't happen.

@@ -14,7 +14,7 @@ fn main() {
     .then(Step.on(bad_reading).times(3))
     .reset_on(Pattern.fetches().at(0x0800_0000))
 
-  settings = compile(request)  // A refusal reads like "out of comparators: the request needs 9, …".
+  settings = compile(request)  // A refusal reads like "out of comparators: …".
   Console.print(settings.listing())
 
   var unit = Unit.new(settings)

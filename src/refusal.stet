@@ -1,17 +1,18 @@
 import ./settings { buffer_size, comparator_count, counter_count, state_count }
 
-// The resource that ran out, and how many of it the request needs where that's known.
+// The resource that ran out, and how many of it were wanted where that's known. A request that's
+// restated may take fewer states, counters or comparators, since not every placement is searched.
 pub type Refusal = comparators(Int) | counters | states(Int) | buffer(Int)
 
 Refusal is Shown {
   fn text(self) -> Text {
     match self {
-      :comparators(needed) =>
-        "out of comparators: the request needs {needed}, and the unit has {comparator_count}"
+      :comparators(needed) => "out of comparators: the best placement found takes {needed}, "
+        + "and the unit has {comparator_count}"
       :counters =>
         "out of counters: the unit's {counter_count} and its spare states can't make these counts"
       :states(needed) =>
-        "out of states: the request needs at least {needed}, and the unit has {state_count}"
+        "out of states: the steps as written take at least {needed}, and the unit has {state_count}"
       :buffer(needed) =>
         "out of buffer: the request keeps {needed} accesses, and the unit holds {buffer_size}"
     }
