@@ -65,7 +65,9 @@ An access does one thing at most. A reset beats a recount, which beats a hit. A 
 - **Counters** count up to 65,536, and steps with the same count share one. A third count, or a larger one, is made from spare states, as 107 is from 100 and 7. It's refused only if no setting of the counters fits.
 - **States:** every step takes at least one.
 
-The unit takes 2 to 4 ns for each access on one core, so a ten-hour night at a million accesses a second takes one or two minutes (bench/main.stet). A request of ordinary size compiles in a few milliseconds. One that lists 1,000 addresses and 1,000 values singly, and still fits, takes half a minute.
+The unit takes 2 to 4 ns for each access on one core, so a ten-hour night at a million accesses a second takes one or two minutes (bench/main.stet). Each call of `feed` adds about 40 ns, so give it batches of a hundred or more.
+
+A request of ordinary size compiles in a few milliseconds, but time and memory grow with the square of a list's length. Listing 4,096 addresses singly takes about a second, and 32,768 take 45 seconds and 3 GB. Listing 1,000 addresses and 1,000 values takes half a minute, and that grows with the cube.
 
 ## What's proved
 
@@ -87,7 +89,7 @@ These hold for all inputs. proved.stet has the laws that span several calls.
 - Loading settings from their writes, feeding a night in batches and reading the capture never panics or hangs, for any night that would fit in a list.
 
 **Refusals**
-- A request is refused only if a resource runs out, and the refusal names the first of states, counters, comparators and buffer.
+- A request is refused only for the reasons below, and the refusal names the first of states, counters, comparators and buffer. That doesn't prove that no settings of the unit could do what it asks.
 - `:states(n)` means that the steps take at least n states, and `:counters` that no setting of the two counters makes the counts in 8. Both take each step to have a chain of states of its own. `:buffer(n)` counts the trigger and the accesses that are wanted after it.
 - Up to eight steps whose counts are 1 or either of two numbers up to 65,536 are never refused for states or counters.
 - `:comparators(n)` means only that the search came back with n, which is more than 8. It isn't proved that fewer wouldn't do, and sometimes they would (see "What fits").
