@@ -26,6 +26,12 @@ test "blocks that differ in one bit are merged, and no others" {
   expect cover([(0x10, 0x10), (0x12, 0x12), (0x14, 0x14), (0x16, 0x16)]) == [(0x10, 0xffff_fff9)]
 }
 
+test "blocks are merged whichever of the 32 bits they differ in" {
+  bit = u32(1) << each(0..32)
+  low = Block { mask: 0xffff_ffff, value: 0x5a5a_5a5a & ~bit, span: 1, class: 1 }
+  expect merged([low, Block { ..low, value: low.value | bit }]) == [Block { ..low, mask: ~bit }]
+}
+
 // Cuts the whole space into equal cells, and gives each the class in the list.
 fn cell_runs(classes: [Int]) -> List<Run> {
   List.filled_by(classes.size, cell => {

@@ -166,3 +166,21 @@ test "a request takes no more comparators than its steps and its resets do alone
   expect comparators_needed(together)
     <= parts.sum(part => comparators_needed(Request.new(on_any(part))))
 }
+
+// Strides of 0x1000 and 0x1000_0000 are among these, and between them they use all 32 bits.
+test "the same register of sixteen boards takes one comparator, however far apart they are" {
+  stride = u32(1) << each(0..=28)
+  first = each(u32(0x4000_0010), 0x10) & ~(15 * stride)
+  registers = List.filled_by(16, board => Pattern.writes().at(first + stride * u32(board)))
+  expect comparators_in(compile(Request.new(on_any(registers)))) == 1
+}
+
+test "two addresses, or two values, that differ in any one bit take one comparator" {
+  words: List<u32> = [0x4000_0010, 0x4000_0010 ^ (u32(1) << each(0..32))]
+  hits = each(
+    words.map(word => Pattern.writes().at(word)),
+    words.map(word => Pattern.writes().with_value(word)),
+  )
+
+  expect comparators_in(compile(Request.new(on_any(hits)))) == 1
+}
