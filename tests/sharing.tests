@@ -184,3 +184,15 @@ test "two addresses, or two values, that differ in any one bit take one comparat
 
   expect comparators_in(compile(Request.new(on_any(hits)))) == 1
 }
+
+test "a bit's set and clear take one comparator, whichever bit it is" {
+  bit = u32(1) << each(0..32)
+  is_set = Pattern.reads().with_bits(bit, mask: bit)
+  is_clear = Pattern.reads().with_bits(0, mask: bit)
+  request = each(
+    Request.new(Step.on(is_set).recount_on(is_clear)),
+    Request.new(Step.on(is_clear)).then(Step.on(is_set)),
+  )
+
+  expect comparators_in(compile(request)) == 1
+}
