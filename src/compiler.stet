@@ -32,6 +32,15 @@ pub fn compile(request: Request) -> Settings fails Refusal {
     states_are_needed(request)
   }
 
+  place(request).settings
+}
+
+// A request's settings, and the accesses that their tables were filled from.
+pub type Placement { pub readonly settings: Settings, coverage: Coverage }
+
+// Fits the request onto the unit, without asking whether it can ever fire. It's `pub` for the
+// generated tests, which check sharing and firing on every request that they draw.
+pub fn place(request: Request) -> Placement fails Refusal {
   plan = plan_for(request)
   comparators = comparators_for(request)
   if comparators.size > comparator_count { fail :comparators(comparators.size) }
@@ -40,11 +49,12 @@ pub fn compile(request: Request) -> Settings fails Refusal {
   var settings = Settings.cleared()
   for id, comparator in comparators { settings.set_comparator(id, comparator) }
   entries = set_states(edit settings, plan)
-  fill_tables(edit settings, request, entries)
+  coverage = Coverage(request, settings)
+  fill_tables(edit settings, request, entries, coverage)
   settings.set_kept_after(kept_after)
 
   if not is_faithful(request, settings, entries) { panic("the settings don't match the request") }
-  settings
+  Placement { settings, coverage }
 }
 
 // A state takes 65,536 hits at most, and never serves two steps.
@@ -109,8 +119,7 @@ fn set_states(edit settings: Settings, plan: Plan) -> List<Progress> {
 }
 
 // Shows the comparators every sort of access, and records what the request does with it.
-fn fill_tables(edit settings: Settings, request: Request, entries: [Progress]) {
-  coverage = Coverage(request, settings)
+fn fill_tables(edit settings: Settings, request: Request, entries: [Progress], coverage: Coverage) {
   for address in coverage.addresses {
     for access in coverage.accesses_at(address) {
       outputs = settings.outputs(access)

@@ -103,10 +103,10 @@ test "a refusal names its resource, and says what its number counts" {
     == "out of states: the steps as written take at least 9, and the unit has 8"
 }
 
-// compile panics if its own settings fail their check, so this tries it on far-flung numbers.
+// place panics if its own settings fail their check, so this tries it on far-flung numbers.
 test "any request is either placed or refused" (request: Request, accesses: List<Access>) {
-  settings = compile(request.keep_after(0)) catch _ { return }
-  expect settings.evaluate(accesses) == request.evaluate(accesses)
+  placement = place(request.keep_after(0)) catch _ { return }
+  expect placement.settings.evaluate(accesses) == request.evaluate(accesses)
 }
 
 test "a long list of registers shares one comparator" {

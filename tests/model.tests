@@ -2,7 +2,8 @@
 // description of a request, and calls nothing of the package's.
 
 import random { Rng }
-import tracetrigger { Access, Kind, Pattern, Request, Settings, Step, Unit, compile }
+import tracetrigger { Access, Kind, Pattern, Request, Settings, Step, Unit }
+import /src/compiler { place }
 import ./chip { Chip }
 
 type Kinds = reads | writes | reads_and_writes | fetches | accesses
@@ -201,7 +202,7 @@ fn compare(seed: u64) -> Ending {
   expected = story.ends_at(activity)
   expect request.evaluate(activity) == expected
 
-  settings = compile(request) catch _ { return :refused }
+  settings = place(request).settings catch _ { return :refused }
   expect settings.evaluate(activity) == expected
 
   var unit = Unit.new(Settings.from_writes(settings.writes()))

@@ -3,6 +3,7 @@
 
 import random { Rng }
 import tracetrigger { Pattern, Request, Settings, Step, compile }
+import /src/compiler { place }
 
 // Something that one comparator can watch.
 type Thing = addresses(u32, u32) | values(u32, u32) | bits(u32, u32)
@@ -68,17 +69,17 @@ test "eight steps take one comparator at most for each thing that they watch" (s
   things = List.filled_by(1 + rng.below(8), _ => any_thing(edit rng, base))
   counts = [1, 1 + rng.below(65_536), 1 + rng.below(65_536)]
   steps = List.filled_by(8, _ => any_step(edit rng, things).times(u32(counts[rng.below(3)])))
-  expect comparators_in(compile(sequence(steps, []))) <= things.size
+  expect comparators_in(place(sequence(steps, [])).settings) <= things.size
 }
 
 // Counts them even if there are too many.
 fn comparators_needed(request: Request) -> Int {
-  settings = compile(request) catch refusal {
+  placement = place(request) catch refusal {
     :comparators(needed) = refusal else panic("it has states to spare")
     return needed
   }
 
-  comparators_in(settings)
+  comparators_in(placement.settings)
 }
 
 test "a step that comes again takes no more comparators, however ragged its ranges" (seed: u64) {
