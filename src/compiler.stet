@@ -9,9 +9,10 @@ import ./faithful { fire_together, is_faithful }
 import ./refusal { Refusal }
 import ./request { Progress, Request }
 import ./settings { CounterId, Settings, State, comparator_count, max_counter_hits, state_count }
+import ./stuck { first_stuck_step }
 
 // If several resources run out, the refusal names the first of states, counters, comparators and
-// buffer.
+// buffer. Only a request that fits is refused for a stuck step.
 pub fn compile(request: Request) -> Settings fails Refusal {
   claim if succeeds { fire_together(request, result) }
   claim if succeeds { result.kept_after() == request.wanted_after() }
@@ -32,7 +33,9 @@ pub fn compile(request: Request) -> Settings fails Refusal {
     states_are_needed(request)
   }
 
-  place(request).settings
+  Placement { settings, coverage } = place(request)
+  if first_stuck_step(request, coverage) is some(step) { fail :never_fires(step + 1) }
+  settings
 }
 
 // A request's settings, and the accesses that their tables were filled from.

@@ -116,9 +116,9 @@ test "a long list of registers shares one comparator" {
   expect settings.comparator(0)?.mask == 0xffff_ff03 and settings.comparator(1) is none
 }
 
-test "a refusal names the first of states, counters, comparators and buffer" {
+test "a refusal names the first of states, counters, comparators, buffer and a stuck step" {
   (is_long, has_odd_counts) = (each(false, true), each(false, true))
-  (is_ragged, keeps_much) = (each(false, true), each(false, true))
+  (is_ragged, keeps_much, is_stuck) = (each(false, true), each(false, true), each(false, true))
 
   counts: List<u32> = if has_odd_counts { [1000, 10, 37_001, 333] } else { [2, 2, 3, 3] }
   var request = sequence(counts.map(count => on('a').times(count)))
@@ -128,6 +128,7 @@ test "a refusal names the first of states, counters, comparators and buffer" {
   }
 
   if keeps_much { request = request.keep_after(300) }
+  if is_stuck { request = request.reset_on(letter('a')) }
 
   if is_long {
     expect compile(request) fails :states(9)
@@ -137,6 +138,8 @@ test "a refusal names the first of states, counters, comparators and buffer" {
     expect compile(request) fails :comparators(11)
   } else if keeps_much {
     expect compile(request) fails :buffer(301)
+  } else if is_stuck {
+    expect compile(request) fails :never_fires(1)
   } else {
     expect compile(request) succeeds
   }

@@ -2,7 +2,10 @@ import ./settings { buffer_size, comparator_count, counter_count, state_count }
 
 // The resource that ran out, and how many of it were wanted where that's known. A request that's
 // restated may take fewer states, counters or comparators, since not every placement is searched.
-pub type Refusal = comparators(Int) | counters | states(Int) | buffer(Int)
+//
+// `never_fires` is for a request that fits, and has the first step that can't be finished, counting
+// from 1.
+pub type Refusal = comparators(Int) | counters | states(Int) | buffer(Int) | never_fires(Int)
 
 Refusal is Shown {
   fn text(self) -> Text {
@@ -15,6 +18,8 @@ Refusal is Shown {
         "out of states: the steps as written take at least {needed}, and the unit has {state_count}"
       :buffer(needed) =>
         "out of buffer: the request keeps {needed} accesses, and the unit holds {buffer_size}"
+      :never_fires(step) =>
+        "never fires: step {step} matches no access, or only accesses that reset or recount"
     }
   }
 }
