@@ -2,7 +2,7 @@
 // description of a request, and calls nothing of the package's.
 
 import random { Rng }
-import tracetrigger { Access, Kind, Pattern, Request, Settings, Step, Unit }
+import tracetrigger { Access, Kind, Pattern, Request, Settings, Step, Unit, compile }
 import /src/compiler { place }
 import ./chip { Chip }
 
@@ -66,6 +66,25 @@ fn Story.ends_at(self, activity: [Access]) -> Int? {
   }
 
   none
+}
+
+fn Story.counts(self, wait: Wait, access: Access) -> Bool {
+  wait.hits.any(event => event.happens(access))
+    and [wait.recounts, wait.resets, @resets].all(events => {
+      events.all(event => not event.happens(access))
+    })
+}
+
+// Finishes as many steps as it can with these accesses. Returns the activity that does so, and the
+// number of the step that it stops at, if any.
+fn Story.best_night(self, accesses: [Access]) -> (List<Access>, Int?) {
+  var night = List<Access>()
+  for index, wait in @waits {
+    hit = accesses.first_where(access => @counts(wait, access)) else return (night, index + 1)
+    night.grow_by(Int(wait.times), hit)
+  }
+
+  (night, none)
 }
 
 fn Event.pattern(self) -> Pattern {
@@ -191,6 +210,16 @@ fn Dice.activity(edit self) -> List<Access> {
   activity
 }
 
+// All that a clause can tell of a word is which cell its bits name, and whether it's that cell's
+// start, elsewhere in the cell, or outside all eight. So these stand for every access.
+fn Dice.every_sort_of_access(self) -> List<Access> {
+  starts = List.filled_by(8, n => @base + @cell * u32(n))
+  words = starts.flat_map(start => [start, start + (@cell - 1), start ^ 0x8000_0000])
+  words.flat_map(address => {
+    words.flat_map(value => Kind.all.map(kind => Access { kind, address, value }))
+  })
+}
+
 type Ending = refused | quiet | fired
 
 fn compare(seed: u64) -> Ending {
@@ -228,4 +257,61 @@ test "most of the generated requests fit, and most of those fire" {
   endings = List.filled_by(300, seed => compare(u64(seed)))
   expect endings.count(ending => ending is :fired) > 150
   expect endings.count(ending => ending is :quiet) > 20
+}
+
+// Broad resets and recounts often cover all of a step's hits, and sometimes only between them. The
+// steps are drawn from a few events, so that most stories fit.
+fn Dice.crowded_story(edit self) -> Story {
+  pool = @events(2, 2) + @events(5, 1)
+  var story = Story { waits: [], resets: @some_of(pool, 0, 1) }
+  for _ in 0..1 + @rng.below(4) {
+    story.waits.push(Wait {
+      hits: @some_of(pool, 1, 2),
+      times: u32(1 + @rng.below(3)),
+      recounts: @some_of(pool, 0, 2),
+      resets: @some_of(pool, 0, 1),
+    })
+  }
+
+  story
+}
+
+fn Dice.some_of(edit self, pool: [Event], fewest: Int, most: Int) -> List<Event> {
+  count = fewest + @rng.below(most - fewest + 1)
+  List.filled_by(count, _ => pool[@rng.below(pool.size)])
+}
+
+type Verdict = too_large | first_step_stuck | later_step_stuck | can_fire
+
+fn judge(seed: u64) -> Verdict {
+  var dice = Dice(seed)
+  story = dice.crowded_story()
+  request = story.request()
+  placement = place(request) catch refusal {
+    expect compile(request) fails same and same == refusal
+    return :too_large
+  }
+
+  (night, stuck_step) = story.best_night(dice.every_sort_of_access())
+  if stuck_step is some(step) {
+    expect compile(request) fails :never_fires(named) and named == step
+    return if step == 1 { :first_step_stuck } else { :later_step_stuck }
+  }
+
+  settings = compile(request)
+  expect settings == placement.settings and settings.evaluate(night) == night.size - 1
+  :can_fire
+}
+
+test "a request is refused at the step where the model sticks, or else it can be made to fire" (
+  seed: u64,
+) {
+  _ = judge(seed)
+}
+
+test "many of the crowded requests stick at the first step, many later, and many can fire" {
+  verdicts = List.filled_by(300, seed => judge(u64(seed)))
+  expect verdicts.count(verdict => verdict is :first_step_stuck) > 40
+  expect verdicts.count(verdict => verdict is :later_step_stuck) > 40
+  expect verdicts.count(verdict => verdict is :can_fire) > 100
 }
