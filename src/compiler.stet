@@ -4,12 +4,12 @@ part proofs/compiler
 
 import ./comparators { comparators_for }
 import ./counters { Plan, plan_counters, takes_enough_states, two_counts_fit }
-import ./coverage { Coverage }
+import ./coverage { Coverage, covering_stands_for }
 import ./faithful { fire_together, is_faithful }
 import ./refusal { Refusal }
 import ./request { Progress, Request }
 import ./settings { CounterId, Settings, State, comparator_count, max_counter_hits, state_count }
-import ./stuck { first_stuck_step }
+import ./stuck { can_finish, first_stuck_step, is_stuck }
 
 // If several resources run out, the refusal names the first of states, counters, comparators and
 // buffer. Only a request that fits is refused for a stuck step.
@@ -24,9 +24,13 @@ pub fn compile(request: Request) -> Settings fails Refusal {
     fails :comparators(needed) and needed == comparators_for(request).size
   } else if request.wanted_after() + 1 > 256 {
     fails :buffer(needed) and needed == request.wanted_after() + 1
+  } else if not can_finish(request, request.steps.size) {
+    fails :never_fires(step) and is_stuck(request, step - 1) and can_finish(request, step - 1)
   } else {
     succeeds
   }
+
+  claim if succeeds { result == place(request).settings }
 
   // A refusal never overstates the states, so it never turns away counts that would have fit.
   claim if fails :states(needed) { not counts_fit(request, needed - 1) } by {
@@ -44,6 +48,10 @@ pub type Placement { pub readonly settings: Settings, coverage: Coverage }
 // Fits the request onto the unit, without asking whether it can ever fire. It's `pub` for the
 // generated tests, which check sharing and firing on every request that they draw.
 pub fn place(request: Request) -> Placement fails Refusal {
+  claim if succeeds { fire_together(request, result.settings) }
+  claim if succeeds { result.settings.kept_after() == request.wanted_after() }
+  claim if succeeds { result.coverage.stands_for(request) }
+
   plan = plan_for(request)
   comparators = comparators_for(request)
   if comparators.size > comparator_count { fail :comparators(comparators.size) }
@@ -53,6 +61,7 @@ pub fn place(request: Request) -> Placement fails Refusal {
   for id, comparator in comparators { settings.set_comparator(id, comparator) }
   entries = set_states(edit settings, plan)
   coverage = Coverage(request, settings)
+  proof covering_stands_for(coverage, request, settings)
   fill_tables(edit settings, request, entries, coverage)
   settings.set_kept_after(kept_after)
 

@@ -84,6 +84,45 @@ internal spec fn covers(words: [u32], lines: Lines, request: Request, settings: 
   }
 }
 
+// Whatever an access does to a step, one of these does too.
+internal spec fn Coverage.stands_for(self, request: Request) -> Bool {
+  every step in 0..request.steps.size {
+    every access: Access { @has_one_like(access, request, step) }
+  }
+}
+
+spec fn Coverage.has_one_like(self, access: Access, request: Request, step: Int) -> Bool {
+  0 <= step < request.steps.size and any address in @addresses {
+    any value in @values {
+      request.action(step, Access { kind: access.kind, address, value })
+        == request.action(step, access)
+    }
+  }
+}
+
+internal proof fn covering_stands_for(coverage: Coverage, request: Request, settings: Settings) {
+  require covers(coverage.addresses, :address, request, settings),
+    covers(coverage.values, :data, request, settings)
+  claim coverage.stands_for(request)
+
+  prove every step in 0..request.steps.size {
+    every access: Access { coverage.has_one_like(access, request, step) }
+  } by {
+    if coverage.addresses.first_where(
+      word => look_alike(access.address, word, :address, request, settings)
+    ) is some(address)
+        and coverage.values.first_where(
+          word => look_alike(access.value, word, :data, request, settings)
+        ) is some(value) {
+      alike_act_alike(request, settings, step, 0, access, Access {
+        kind: access.kind,
+        address,
+        value,
+      })
+    }
+  }
+}
+
 internal proof fn alike_act_alike(
   request: Request,
   settings: Settings,

@@ -1,11 +1,38 @@
 // Finds a step that nothing on the bus could ever finish.
 
+import ./bus { Access }
 import ./coverage { Coverage }
 import ./request { Request }
 
+// No access is a hit of the step at this index without also resetting or recounting.
+pub spec fn is_stuck(request: Request, index: Int) -> Bool {
+  0 <= index < request.steps.size and every access: Access { not counts(request, index, access) }
+}
+
+spec fn counts(request: Request, index: Int, access: Access) -> Bool {
+  step = request.steps.get(index) else return false
+  (any hit in step.hits { hit.matches(access) })
+    and (every recount in step.recounts { not recount.matches(access) })
+    and (every reset in step.resets { not reset.matches(access) })
+    and every reset in request.resets { not reset.matches(access) }
+}
+
+// None of the first so many steps is stuck.
+pub spec fn can_finish(request: Request, steps: Int) -> Bool {
+  every index in 0..steps { not is_stuck(request, index) }
+}
+
 // Returns the index of the first step that no access counts toward.
 internal fn first_stuck_step(request: Request, coverage: Coverage) -> Int? {
+  proved require coverage.stands_for(request)
+  claim match result {
+    some(step) => is_stuck(request, step) and can_finish(request, step)
+    none => can_finish(request, request.steps.size)
+  }
+
   for step in 0..request.steps.size {
+    invariant can_finish(request, step)
+
     if not can_count(request, step, coverage) { return step }
   }
 
@@ -14,6 +41,8 @@ internal fn first_stuck_step(request: Request, coverage: Coverage) -> Int? {
 
 fn can_count(request: Request, step: Int, coverage: Coverage) -> Bool {
   require 0 <= step < request.steps.size
+  proved require coverage.stands_for(request)
+  claim result == not is_stuck(request, step)
 
   coverage.addresses.any(address => {
     coverage.accesses_at(address).any(access => request.action(step, access) is :count)

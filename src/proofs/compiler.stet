@@ -22,7 +22,9 @@ pub proof fn shared_counts_fit(request: Request, first: Int, second: Int) {
     step.repeats == 1 or step.repeats == first or step.repeats == second
   }
 
-  claim if compile(request) fails refusal { refusal is :comparators(_) | :buffer(_) }
+  claim if compile(request) fails refusal {
+    refusal is :comparators(_) | :buffer(_) | :never_fires(_)
+  }
 
   two_counts_fit(request.steps.map(step => Int(step.repeats)), first, second)
 }
