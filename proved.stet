@@ -3,6 +3,7 @@
 import ./src/request { ends_on_first_match, ends_on_last_repeat }
 import ./src/datasheet { fires_on, held, is_listed, records_after }
 import ./src/settings { clear_forgets, fires_as_listed }
+import ./src/stuck { fires_unless_stuck, stuck_never_fires }
 import ./tracetrigger {
   Access, BadWrite, Capture, Pattern, Request, Settings, Step, Unit, Write, compile,
 }
@@ -40,6 +41,39 @@ pub fn trigger_on(request: Request, activity: List<Access>) -> Int? {
   claim if succeeds and result is some(position) { request.may_end_at(activity, position) }
 
   compile(request).evaluate(activity)
+}
+
+// Settings that the crew is given can always be made to fire.
+pub fn settings_for(request: Request) -> Settings {
+  claim if succeeds {
+    any activity: List<Access> { result.evaluate(activity) is not none }
+  }
+
+  settings = compile(request)
+  proof fires_unless_stuck(request, request.step_count())
+  settings
+}
+
+// A request that's said never to fire really can't. The steps before the one that's named can all
+// be finished, and that one can't.
+pub fn step_to_blame(request: Request) -> Int? {
+  claim if result is some(step) {
+    1 <= step <= request.step_count()
+      and (every activity: List<Access> { request.evaluate(activity) is none })
+      and (every activity: List<Access> { request.cut_to(step).evaluate(activity) is none })
+      and (step == 1
+        or any activity: List<Access> { request.cut_to(step - 1).evaluate(activity) is not none })
+  }
+
+  _ = compile(request) catch refusal {
+    :never_fires(step) = refusal else return none
+    proof stuck_never_fires(request, step - 1)
+    proof fires_unless_stuck(request, step)
+    proof if step > 1 { fires_unless_stuck(request, step - 1) }
+    return step
+  }
+
+  none
 }
 
 // The writes are the whole of the settings, whatever the unit was given the night before.

@@ -97,6 +97,13 @@ pub fn Request.keep_after(take self, count: u32) -> Request {
 
 pub spec fn Request.wanted_after(self) -> Int { @kept_after }
 
+pub spec fn Request.step_count(self) -> Int { @steps.size }
+
+// The same request, with only its first steps.
+pub spec fn Request.cut_to(self, count: Int) -> Request {
+  if 1 <= count <= @steps.size { Request { ..self, steps: @steps[..count] } } else { self }
+}
+
 // Returns the position of the access that finishes the last step, or none if no access does.
 pub fn Request.evaluate(self, activity: [Access]) -> Int? {
   claim result == @ends_from(Progress {}, activity, 0)

@@ -1,8 +1,10 @@
 // Finds a step that nothing on the bus could ever finish.
 
+part proofs/stuck
+
 import ./bus { Access }
 import ./coverage { Coverage }
-import ./request { Request }
+import ./request { Progress, Request }
 
 // No access is a hit of the step at this index without also resetting or recounting.
 pub spec fn is_stuck(request: Request, index: Int) -> Bool {
@@ -20,6 +22,11 @@ spec fn counts(request: Request, index: Int, access: Access) -> Bool {
 // None of the first so many steps is stuck.
 pub spec fn can_finish(request: Request, steps: Int) -> Bool {
   every index in 0..steps { not is_stuck(request, index) }
+}
+
+// `request.evaluate` finds a trigger in some activity.
+pub spec fn can_fire(request: Request) -> Bool {
+  any activity: List<Access> { request.ends_from(Progress {}, activity, 0) is not none }
 }
 
 // Returns the index of the first step that no access counts toward.
