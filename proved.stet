@@ -68,6 +68,8 @@ pub fn step_to_blame(request: Request) -> Int? {
   _ = compile(request) catch refusal {
     :never_fires(step) = refusal else return none
     proof stuck_never_fires(request, step - 1)
+
+    // Cut off at the stuck step, the request can't fire. Cut off just before it, it can.
     proof fires_unless_stuck(request, step)
     proof if step > 1 { fires_unless_stuck(request, step - 1) }
     return step

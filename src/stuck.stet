@@ -38,8 +38,6 @@ internal fn first_stuck_step(request: Request, coverage: Coverage) -> Int? {
   }
 
   for step in 0..request.steps.size {
-    invariant can_finish(request, step)
-
     if not can_count(request, step, coverage) { return step }
   }
 

@@ -9,10 +9,6 @@ pub proof fn fires_unless_stuck(request: Request, steps: Int) {
   claim can_fire(request.cut_to(steps)) == can_finish(request, steps)
 
   cut = request.cut_to(steps)
-  prove every index in 0..steps { is_stuck(cut, index) == is_stuck(request, index) } by {
-    prove every access: Access { counts(cut, index, access) == counts(request, index, access) }
-  }
-
   if can_finish(cut, steps) { can_end_from(cut, Progress {}) }
   prove every index in 0..steps {
     if is_stuck(cut, index) { not can_fire(cut) }
@@ -42,7 +38,6 @@ proof fn never_gets_past(
   claim request.ends_from(progress, activity, position) is none
 
   if 0 <= position < activity.size {
-    prove not counts(request, stuck, activity[position])
     if request.next_progress(progress, request.action(progress.step, activity[position]))
         is some(next) {
       never_gets_past(request, stuck, next, activity, position + 1)
@@ -72,7 +67,6 @@ proof fn can_end_from(request: Request, progress: Progress) {
   claim can_end(request, progress)
 
   if request.next_progress(progress, :count) is some(next) { can_end_from(request, next) }
-  prove not is_stuck(request, progress.step)
   prove every hit: Access {
     if counts(request, progress.step, hit) { can_end(request, progress) }
   } by {
@@ -83,6 +77,8 @@ proof fn can_end_from(request: Request, progress: Progress) {
           if is_ending(request, next, rest) { can_end(request, progress) }
         } by {
           ends_later(request, next, hit, rest, 0)
+
+          // This is the activity.
           ending_is_enough(request, progress, [hit] + rest)
         }
       }
