@@ -1,6 +1,6 @@
 # tracetrigger
 
-Fits a request such as "capture after this happens three times" onto an invented trace unit with 8 masked comparators, 2 counters and 8 states. It returns register settings, and can run them against a controller's bus activity. A request that doesn't fit is refused, with the resource that ran out. It's never approximated.
+Fits a request such as "capture after this happens three times" onto an invented trace unit with 8 masked comparators, 2 counters and 8 states. It returns register settings, and can run them against a controller's bus activity. A request that doesn't fit is refused, with the resource that ran out. It's never approximated. A request that could never fire is refused too.
 
 Add the package with `stet add DIR observatory/tracetrigger`, where DIR is this folder.
 
@@ -50,12 +50,14 @@ An access does one thing at most. A reset beats a recount, which beats a hit. A 
 
 | Call | What it does |
 |-|-|
-| `compile(request)` | Returns `Settings`, or fails with a `Refusal`: `:states(needed)`, `:counters`, `:comparators(needed)` or `:buffer(needed)`. |
+| `compile(request)` | Returns `Settings`, or fails with a `Refusal`: `:states(needed)`, `:counters`, `:comparators(needed)`, `:buffer(needed)` or `:never_fires(step)`. |
 | `settings.writes()`, `settings.listing()` | The register writes, as `Write { offset, value }` or as text. REGISTERS.md describes the unit. |
 | `Settings.from_writes(writes)` | Reads them back, or fails with `BadWrite`. |
 | `Unit.new(settings)`, `unit.feed(batch)` | Runs the simulated unit on activity that comes in batches of any size. |
 | `unit.fired_at`, `unit.has_stopped()`, `unit.capture()` | The trigger's position from 0, whether recording has ended, and the buffer's 256 accesses as `before`, `trigger` and `after`. |
 | `request.evaluate(activity)`, `settings.evaluate(activity)` | The trigger's position, worked out directly from the request, or plainly from the registers. |
+
+A step is *stuck* if no access at all is a hit of it without also matching one of its recounts, its resets or the request's resets. A step on `.at(a).at(b)` is stuck, and so is one that counts bad readings and recounts on every reading. If a request fits but has a stuck step, `:never_fires(step)` names the first, counting from 1.
 
 ## What fits
 
@@ -75,6 +77,7 @@ These hold for all inputs. proved.stet has the laws that span several calls.
 
 **The trigger**
 - If `compile` returns settings, a unit that's loaded from their writes fires on exactly the access that `request.evaluate` finds, however the activity is cut into batches. So does `settings.evaluate`.
+- If `compile` returns settings, there's some activity on which they fire.
 - Each `Pattern` call matches exactly the kinds, addresses, values or bits that it names, and fails only for a backward range or bits outside its mask.
 - Each `Step` and `Request` call stores what it's given, and keeps all that earlier calls said, except that a second `times` or `keep_after` replaces the first. Only `times(0)` fails.
 - Settings for one range fire on the first access inside it, and on none outside it. Settings for n hits of one pattern fire on the nth.
@@ -89,10 +92,11 @@ These hold for all inputs. proved.stet has the laws that span several calls.
 - Loading settings from their writes, feeding a night in batches and reading the capture never panics or hangs, for any night that would fit in a list.
 
 **Refusals**
-- A request is refused only for the reasons below, and the refusal names the first of states, counters, comparators and buffer. That doesn't prove that no settings of the unit could do what it asks.
+- A request is refused only for the reasons below, and the refusal names the first of states, counters, comparators, buffer and a stuck step. That doesn't prove that no settings of the unit could do what it asks.
 - `:states(n)` means that the steps take at least n states, and `:counters` that no setting of the two counters makes the counts in 8. Both take each step to have a chain of states of its own. `:buffer(n)` counts the trigger and the accesses that are wanted after it.
 - Up to eight steps whose counts are 1 or either of two numbers up to 65,536 are never refused for states or counters.
 - `:comparators(n)` means only that the search came back with n, which is more than 8. It isn't proved that fewer wouldn't do, and sometimes they would (see "What fits").
+- A request that fits is refused with `:never_fires(n)` just when it has a stuck step, and step n is the first. No activity makes that request fire. Some activity finishes the steps before n, and none finishes step n.
 
 ## What's checked on every call
 
@@ -101,7 +105,7 @@ The search for comparators, and the code that fills in the states and tables, ar
 ## What's only tested
 
 - That `compile` never panics or hangs, on generated requests.
-- That steps share comparators. Generated requests take at most one for each word, aligned block or bit test that they watch, and no more than their parts do alone. A step that comes again takes no more. The search for blocks is compared with brute force on small cases.
+- That steps share comparators. Generated requests take at most one for each word, aligned block or bit test that they watch, and no more than their parts do alone. A step that comes again takes no more. These tests include requests with a stuck step. Merging two blocks, and sharing a bit's set and clear, are tried on each of the 32 bits. The search for blocks is compared with brute force on small cases.
 - That `request.evaluate` means what this page says for several steps, alternatives, resets and recounts. It's compared with a separate model on generated requests.
 - That src/datasheet.stet says what REGISTERS.md does. tests/chip.tests is a second reading of that page, and is compared with `Unit` on compiled and on arbitrary writes.
 - The text of the listing and of the messages, and which kind of `BadWrite` is given.
