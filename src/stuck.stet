@@ -2,7 +2,7 @@
 
 part proofs/stuck
 
-import ./bus { Access }
+import ./bus { Access, Kind }
 import ./coverage { Coverage }
 import ./request { Progress, Request }
 
@@ -49,7 +49,24 @@ fn can_count(request: Request, step: Int, coverage: Coverage) -> Bool {
   proved require coverage.stands_for(request)
   claim result == not is_stuck(request, step)
 
-  coverage.addresses.any(address => {
-    coverage.accesses_at(address).any(access => request.action(step, access) is :count)
+  coverage.addresses.any(address => counts_at(request, step, coverage, address))
+}
+
+fn counts_at(request: Request, step: Int, coverage: Coverage, address: u32) -> Bool {
+  require 0 <= step < request.steps.size
+  claim if result {
+    not is_stuck(request, step)
+  } else {
+    every value in coverage.values {
+      every kind: Kind {
+        request.action(step, Access { kind, address, value }) is not :count
+      }
+    }
+  }
+
+  // Few accesses are hits, so asking that first saves going through a long list of resets.
+  hits = request.steps[step].hits
+  coverage.accesses_at(address).any(access => {
+    hits.any(hit => hit.matches(access)) and request.action(step, access) is :count
   })
 }
