@@ -1,17 +1,18 @@
 # Notes
 
 ## Open questions
-None.
+- Should the positions be fields of `Capture`? A new field would break today's programs that take a capture apart, or compare it with one that they built. So `Capture` is as it was, and `unit.capture_positions()` gives its positions in the same shape.
 
 ## Rules that must always hold
 1. The trigger fires on exactly the access that my request describes: never earlier, never later, and never on a night when it didn't happen.
 2. My address range is never widened, or narrowed, to make it fit.
 3. If my request can't be placed, I get no settings, and I'm told which resource ran out.
 4. Steps that watch the same thing, or count to the same number, share the hardware for it. Sharing never takes more comparators than keeping the steps apart would.
-5. The register writes that I'm given are the whole trigger. A unit that's loaded from them alone does the same thing.
-6. The capture is the accesses around the trigger, however the night's activity was cut into batches.
+5. The register writes that I'm given are the whole trigger and the whole filter. A unit that's loaded from them alone does the same thing, whatever was written to it before.
+6. Besides the trigger, my capture has exactly the accesses nearest to it that pass my filter: in order, at their true positions, and with none missing between them, however the night was cut into batches.
 7. If I get settings, there's some activity on which they fire.
 8. If I'm told that my request never fires, no activity makes it fire, and the step that's named is the first that can't be finished.
+9. A filter never changes which access the trigger fires on.
 
 ## Other rules
 - A reset is a bus access that the crew names. For the controller's reset line, they can name the fetch of its reset vector.
@@ -21,6 +22,10 @@ None.
 - An alternative, reset or recount that matches nothing is no reason to refuse a request.
 - A request that would fit only if restated may be refused, so long as the refusal says what its number counts. Nine steps on one address are refused for states, though `times(9)` fits.
 - A refusal names counters only if more counters would make the counts fit. Otherwise it names states.
+- A request has a filter if it has a "record only" or a "leave out" pattern, even one that leaves out nothing. Asking for the filter to end at the trigger doesn't give it one.
+- A filter's ranges are never widened or narrowed either. It takes no counter or state, and no comparator if it's on kinds alone. Trigger and filter never take more comparators together than they would side by side.
+- A request with a filter that's refused for comparators is also told what it takes with no filter, even if that's too many as well.
+- A filter that no access at all could pass is refused, even if it ends at the trigger. Every other refusal comes first.
 - The access that finishes one step is never also a hit of the next.
 - A unit fires once. To watch again, make a new one.
 - If the night ends before the unit stops, the capture has what was recorded so far.
