@@ -55,6 +55,7 @@ An access does one thing at most. A reset beats a recount, which beats a hit. A 
 | `Settings.from_writes(writes)` | Reads them back, or fails with `BadWrite`. |
 | `Unit.new(settings)`, `unit.feed(batch)` | Runs the simulated unit on activity that comes in batches of any size. |
 | `unit.fired_at`, `unit.has_stopped()`, `unit.capture()` | The trigger's position from 0, whether recording has ended, and the buffer's 256 accesses as `before`, `trigger` and `after`. |
+| `unit.capture_positions()` | The position in the night of each of the capture's accesses, as `before`, `trigger` and `after`. |
 | `request.evaluate(activity)`, `settings.evaluate(activity)` | The trigger's position, worked out directly from the request, or plainly from the registers. |
 
 A step is *stuck* if no access at all is a hit of it without also matching one of its recounts, its resets or the request's resets. A step on `.at(a).at(b)` is stuck, and so is one that counts bad readings and recounts on every reading. If a request fits but has a stuck step, `:never_fires(step)` names the first, counting from 1.

@@ -27,6 +27,7 @@ pub type Refusal = refusal.Refusal
 
 pub type Unit = unit.Unit
 pub type Capture = unit.Capture
+pub type Positions = unit.Positions
 
 // Returns settings that fire on exactly the access that `request.evaluate` finds, in any activity.
 pub fn compile(request: Request) -> Settings fails Refusal {

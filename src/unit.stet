@@ -9,6 +9,10 @@ import ./settings { Position, Settings, buffer_size }
 // What the trace buffer holds around the trigger, oldest first.
 pub data Capture { before: List<Access>, trigger: Access, after: List<Access> }
 
+// Where each of a capture's accesses came in the night, counting from 0. They aren't fields of
+// Capture, since a new field would break the programs that take one apart or compare it.
+pub data Positions { before: List<Int>, trigger: Int, after: List<Int> }
+
 // It has the trigger, as many as are wanted of the accesses that have followed it, and as many of
 // those before it as make 256 in all.
 pub spec fn Capture.is_around(self, night: [Access], position: Int, wanted_after: Int) -> Bool {
@@ -97,6 +101,14 @@ pub fn Unit.capture(self) -> Capture? {
 
   index = @buffer.size - (@recorded - try @fired_at)
   Capture { before: @buffer[..index], trigger: @buffer[index], after: @buffer[index + 1..] }
+}
+
+// Returns the position of each access in `capture()`, or none until the unit fires.
+pub fn Unit.capture_positions(self) -> Positions? {
+  trigger = try @fired_at
+  positions = List.filled_by(@buffer.size, index => @recorded - @buffer.size + index)
+  index = @buffer.size - (@recorded - trigger)
+  Positions { before: positions[..index], trigger, after: positions[index + 1..] }
 }
 
 // The position of the first access that won't be recorded.

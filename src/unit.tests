@@ -13,8 +13,10 @@ test "it has no capture until it fires, and stops when it has kept enough" {
   var unit = Unit(compile(Request(on('a').times(2)).keep_after(2)))
   unit.feed(activity("xa"))
   expect unit.fired_at is none and unit.capture() is none and not unit.has_stopped()
+  expect unit.capture_positions() is none
   unit.feed(activity("ay"))
   expect unit.fired_at == 2 and not unit.has_stopped()
+  expect unit.capture_positions() == Positions { before: [0, 1], trigger: 2, after: [3] }
   unit.feed(activity("zaaa"))
   expect unit.fired_at == 2 and unit.has_stopped()
   expect unit.capture()
@@ -45,5 +47,11 @@ test "the capture doesn't depend on the batches" (lead: u8, kept_after: u8, size
     before: night[..trigger].last_items(255 - Int(kept_after)),
     trigger: night[trigger],
     after: night[trigger + 1..].first_items(kept_after),
+  }
+
+  expect unit.capture_positions() == Positions {
+    before: List.filled_by(trigger, position => position).last_items(255 - Int(kept_after)),
+    trigger,
+    after: List.filled_by(kept_after, n => trigger + 1 + n),
   }
 }

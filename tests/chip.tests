@@ -1,7 +1,7 @@
 // The trace unit as REGISTERS.md describes it, one access at a time. It's written from that page's
 // words and numbers, and shares only plain data types with the package.
 
-import tracetrigger { Access, Capture, Write }
+import tracetrigger { Access, Capture, Positions, Write }
 
 // The bits that REGISTERS.md lists for the register at an offset, or none if there isn't one.
 pub fn listed_bits(offset: u32) -> List<Int>? {
@@ -74,6 +74,17 @@ pub fn Chip.capture(self) -> Capture? {
     before: @recorded[max(0, @recorded.size - 256)..trigger],
     trigger: @recorded[trigger],
     after: @recorded[trigger + 1..],
+  }
+}
+
+pub fn Chip.capture_positions(self) -> Positions? {
+  trigger = try @fired_at
+  all = List.filled_by(@recorded.size, position => position)
+  positions = all.last_items(256)
+  Positions {
+    before: positions.filter(position => position < trigger),
+    trigger,
+    after: positions.filter(position => position > trigger),
   }
 }
 

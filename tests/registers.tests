@@ -80,6 +80,7 @@ fn compare(seed: u64) -> Bool {
     for access in batch { chip.clock(access) }
     expect unit.fired_at == chip.fired_at and unit.has_stopped() == chip.has_stopped()
     expect unit.capture() == chip.capture()
+    expect unit.capture_positions() == chip.capture_positions()
   }
 
   unit.fired_at is not none
