@@ -8,12 +8,12 @@ import ./settings { Write }
 pub spec fn listed_bits(offset: Int) -> u32 {
   if offset % 4 != 0 { return 0 }
   match offset {
-    0x000 => 0b1
+    0x000 | 0x008 => 0b1
     0x004 => 0xff
     0x010..=0x014 => 0xffff
     0x020..=0x03c => 0b1_0011_0111_0111
     0x040..=0x05c => 0b11
-    0x060..=0x09c | 0x200..=0x7fc => 0xffff_ffff
+    0x060..=0x09c | 0x100..=0x15c | 0x200..=0x7fc => 0xffff_ffff
     else => 0
   }
 }

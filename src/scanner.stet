@@ -18,7 +18,14 @@ type Table = [[Action; 256]; 3]
 // masks is zero, and if it's switched off then both are, and its value isn't.
 data Lanes { address_masks: Row = [0; 8], data_masks: Row = [0; 8], values: Row = [1; 8] }
 
-internal type Scanner { internal readonly settings: Settings, lanes: Lanes, tables: List<Table> }
+internal type Scanner {
+  internal readonly settings: Settings,
+  lanes: Lanes,
+  tables: List<Table>,
+
+  // The SKIP bits, by kind and then by the comparators' outputs.
+  skips: [[Bool; 256]; 3],
+}
   claim every id in 0..comparator_count { @lanes.holds(id, @settings.comparator(id)) }
   claim @tables.size == state_count
     and every state in 0..state_count { is_unpacked(@tables[state], @settings, state) }
@@ -48,7 +55,13 @@ internal fn Scanner.new(settings: Settings) -> Scanner {
     ])
   }
 
-  Scanner { settings, lanes, tables }
+  skips = [
+    unpack_skips(settings, :read),
+    unpack_skips(settings, :write),
+    unpack_skips(settings, :fetch),
+  ]
+
+  Scanner { settings, lanes, tables, skips }
 }
 
 fn unpack(settings: Settings, state: StateId, kind: Kind) -> [Action; 256] {
@@ -62,6 +75,17 @@ fn unpack(settings: Settings, state: StateId, kind: Kind) -> [Action; 256] {
   }
 
   actions
+}
+
+fn unpack_skips(settings: Settings, kind: Kind) -> [Bool; 256] {
+  var skips = [false; 256]
+  for outputs in 0..256 { skips[outputs] = settings.skips(kind, u8(outputs)) }
+  skips
+}
+
+// Does what Settings.passes does. It's only quick inside a `simd fn`.
+internal inline fn Scanner.passes(self, access: Access) -> Bool {
+  not @skips[Int(access.kind)][@lanes.outputs(access)]
 }
 
 // Does what Settings.run does.

@@ -1,5 +1,5 @@
 // The trace unit's registers, and what the unit does with them. Every value of every register has
-// a meaning, and a unit whose registers are all zero never fires.
+// a meaning, and a unit whose registers are all zero never fires, and records everything.
 
 part writes, proofs/writes
 
@@ -26,16 +26,25 @@ internal type CounterHits = Int where 1 <= it <= max_counter_hits
 
 // Where each bank of registers starts, in words.
 const after_register = 1
+const filter_register = 2
 const counter_bank = 4
 const state_bank = 8
 const source_bank = 16
 const mask_bank = 24
 const value_bank = 32
+const skip_bank = 64
 const action_bank = 128
 const register_count = action_bank + state_count * 3 * words_per_table
 
 // A table has an action of two bits for each of the 256 combinations of comparator outputs.
 const words_per_table = 16
+
+// A kind has one SKIP bit for each of those combinations.
+const skip_words_per_kind = 8
+const skip_words = 3 * skip_words_per_kind
+
+// The field of the FILTER register.
+const ends_bit: u32 = 0x1
 
 // The fields of a SOURCE register.
 const enable_bit: u32 = 0x1
@@ -154,6 +163,35 @@ internal fn Settings.outputs(self, access: Access) -> u8 {
 internal fn Settings.action(self, state: StateId, access: Access) -> Action {
   @table_entry(state, access.kind, @outputs(access))
 }
+
+// Whether the buffer leaves out the accesses of this kind that give these outputs.
+internal fn Settings.skips(self, kind: Kind, outputs: u8) -> Bool {
+  (index, shift) = skip_place(kind, outputs)
+  ((@registers[index] >> shift) & 1) == 1
+}
+
+internal fn Settings.set_skip(edit self, kind: Kind, outputs: u8) {
+  (index, shift) = skip_place(kind, outputs)
+  @registers[index] |= u32(1) << shift
+}
+
+fn skip_place(kind: Kind, outputs: u8) -> (Int, Int) {
+  (skip_bank + Int(kind) * skip_words_per_kind + Int(outputs) / 32, Int(outputs) % 32)
+}
+
+internal fn Settings.passes(self, access: Access) -> Bool {
+  not @skips(access.kind, @outputs(access))
+}
+
+// Whether any SKIP bit is set.
+internal fn Settings.has_filter(self) -> Bool {
+  @registers[skip_bank..skip_bank + skip_words].any(word => word != 0)
+}
+
+// Whether every access after the trigger is recorded, whatever the SKIP bits say.
+internal fn Settings.filter_ends(self) -> Bool { (@registers[filter_register] & ends_bit) != 0 }
+
+internal fn Settings.set_filter_ends(edit self) { @registers[filter_register] = ends_bit }
 
 // The state that the unit is in, and the hits that it has counted there.
 internal data Position { state: StateId = 0, hits: u16 = 0 }

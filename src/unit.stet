@@ -2,9 +2,10 @@
 
 part proofs/unit
 
+import ./buffer { Buffer }
 import ./bus { Access }
 import ./scanner { Scanner }
-import ./settings { Position, Settings, buffer_size }
+import ./settings { Position, Settings }
 
 // What the trace buffer holds around the trigger, oldest first.
 pub data Capture { before: List<Access>, trigger: Access, after: List<Access> }
@@ -26,11 +27,9 @@ pub spec fn Capture.is_around(self, night: [Access], position: Int, wanted_after
 pub type Unit {
   scanner: Scanner,
   kept_after: u8,
+  has_filter: Bool,
   position: Position = Position {},
-  buffer: List<Access> = [],
-
-  // How many accesses have gone into the buffer, including those that were pushed out again.
-  recorded: Int = 0,
+  buffer: Buffer = Buffer {},
 
   // The position of the access that fired the trigger, counting from 0 across all batches.
   pub readonly fired_at: Int? = none,
@@ -45,9 +44,9 @@ pub type Unit {
     @scanner.settings.position_after(Position {}, @fed) == @position
   }
 
-  // The buffer has the last of them that came before it stopped.
-  claim @recorded == min((@fired_at else @fed.size) + 1 + @kept_after, @fed.size)
-  claim 0 <= @recorded <= @fed.size and @buffer == @fed[max(0, @recorded - buffer_size)..@recorded]
+  // With no filter, the buffer has the last of them that came before it stopped.
+  claim @has_filter == @scanner.settings.has_filter()
+  claim if not @has_filter { @buffer.has_last_of(@fed, @fired_at, @kept_after) }
 
 pub spec fn Unit.settings(self) -> Settings { @scanner.settings }
 
@@ -58,7 +57,11 @@ pub spec fn Unit.night(self) -> [Access] { @fed }
 pub fn Unit.new(settings: Settings) -> Unit {
   claim result.settings() == settings and result.night() == []
 
-  Unit { scanner: Scanner(settings), kept_after: settings.kept_after() }
+  Unit {
+    scanner: Scanner(settings),
+    kept_after: settings.kept_after(),
+    has_filter: settings.has_filter(),
+  }
 }
 
 // A unit fires once, and ignores whatever comes after it has stopped.
@@ -68,48 +71,43 @@ pub fn Unit.feed(edit self, activity: [Access]) {
   proof carries_on(@scanner.settings, @fed, activity)
   @fed = proof_only(@fed + activity)
   if @fired_at is none and @scanner.run(edit @position, activity) is some(index) {
-    @fired_at = @recorded + index
+    @fired_at = @buffer.watched + index
   }
 
-  kept = if stop(@fired_at, @kept_after) is some(end) {
-    activity.first_items(end - @recorded)
+  if @has_filter {
+    @buffer.record_passing(activity, @fired_at, @scanner)
   } else {
-    activity
+    @buffer.record_all(activity, @fired_at, @kept_after)
   }
-
-  @recorded += kept.size
-  @buffer.extend(kept.last_items(buffer_size))
-  if @buffer.size > buffer_size { @buffer.remove_range(0, @buffer.size - buffer_size) }
 }
 
 // Whether it has fired, and recorded all that it was asked to keep after that.
 pub fn Unit.has_stopped(self) -> Bool {
-  claim result
-    == (@fired_at is some(trigger) and trigger + @settings().kept_after() < @night().size)
+  claim if not @has_filter {
+    result == (@fired_at is some(trigger) and trigger + @settings().kept_after() < @night().size)
+  }
 
-  stop(@fired_at, @kept_after) == @recorded
+  @fired_at is not none and @buffer.followed == @kept_after
 }
 
 // Returns none until the unit fires. Between then and when it stops, `after` is still growing.
 pub fn Unit.capture(self) -> Capture? {
   claim never panics
-  claim match @fired_at {
-    some(trigger) =>
-      result is some(capture) and capture.is_around(@night(), trigger, @settings().kept_after())
-    none => result is none
+  claim (result is none) == (@fired_at is none)
+  claim if not @has_filter and @fired_at is some(trigger) {
+    result is some(capture) and capture.is_around(@night(), trigger, @settings().kept_after())
   }
 
-  index = @buffer.size - (@recorded - try @fired_at)
-  Capture { before: @buffer[..index], trigger: @buffer[index], after: @buffer[index + 1..] }
+  if @fired_at is none { return none }
+  accesses = @buffer.accesses
+  index = @buffer.trigger_index()
+  Capture { before: accesses[..index], trigger: accesses[index], after: accesses[index + 1..] }
 }
 
 // Returns the position of each access in `capture()`, or none until the unit fires.
 pub fn Unit.capture_positions(self) -> Positions? {
   trigger = try @fired_at
-  positions = List.filled_by(@buffer.size, index => @recorded - @buffer.size + index)
-  index = @buffer.size - (@recorded - trigger)
+  positions = List.filled_by(@buffer.accesses.size, index => @buffer.position_of(index))
+  index = @buffer.trigger_index()
   Positions { before: positions[..index], trigger, after: positions[index + 1..] }
 }
-
-// The position of the first access that won't be recorded.
-fn stop(fired_at: Int?, kept_after: u8) -> Int? { (try fired_at) + 1 + kept_after }

@@ -20,15 +20,17 @@ BadWrite is Shown {
 // Writing 1 here sets every register to zero.
 const clear_register = 0
 
-table Bank | label: Str | start: Int     | size: Int                    | bits: u32 {
-  clear    | "CLEAR"    | clear_register | 1                            | 0x1
-  after    | "AFTER"    | after_register | 1                            | 0xff
-  counter  | "COUNTER"  | counter_bank   | counter_count                | 0xffff
-  state    | "STATE"    | state_bank     | state_count                  | 0x1377
-  source   | "SOURCE"   | source_bank    | comparator_count             | 0x3
-  mask     | "MASK"     | mask_bank      | comparator_count             | 0xffff_ffff
-  value    | "VALUE"    | value_bank     | comparator_count             | 0xffff_ffff
-  action   | "ACTION"   | action_bank    | register_count - action_bank | 0xffff_ffff
+table Bank | label: Str | start: Int      | size: Int                    | bits: u32 {
+  clear    | "CLEAR"    | clear_register  | 1                            | 0x1
+  after    | "AFTER"    | after_register  | 1                            | 0xff
+  filter   | "FILTER"   | filter_register | 1                            | 0x1
+  counter  | "COUNTER"  | counter_bank    | counter_count                | 0xffff
+  state    | "STATE"    | state_bank      | state_count                  | 0x1377
+  source   | "SOURCE"   | source_bank     | comparator_count             | 0x3
+  mask     | "MASK"     | mask_bank       | comparator_count             | 0xffff_ffff
+  value    | "VALUE"    | value_bank      | comparator_count             | 0xffff_ffff
+  skip     | "SKIP"     | skip_bank       | skip_words                   | 0xffff_ffff
+  action   | "ACTION"   | action_bank     | register_count - action_bank | 0xffff_ffff
 }
 
 fn bank_of(index: Int) -> Bank? {
@@ -103,6 +105,11 @@ fn register_name(index: Int) -> Text {
     table_number = place / words_per_table
     kind = Kind.all[table_number % 3]
     return "{bank.label}[{table_number / 3}][{kind.name}][{place % words_per_table}]"
+  }
+
+  if bank is :skip {
+    kind = Kind.all[place / skip_words_per_kind]
+    return "{bank.label}[{kind.name}][{place % skip_words_per_kind}]"
   }
 
   if bank.size == 1 { bank.label } else { "{bank.label}[{place}]" }

@@ -7,12 +7,12 @@ import tracetrigger { Access, Capture, Positions, Write }
 pub fn listed_bits(offset: u32) -> List<Int>? {
   if offset % 4 != 0 { return none }
   match offset {
-    0x000 => bits_below(1)
+    0x000 | 0x008 => bits_below(1)
     0x004 => bits_below(8)
     0x010..=0x014 => bits_below(16)
     0x020..=0x03c => bits_below(3) + [4, 5, 6, 8, 9, 12]
     0x040..=0x05c => bits_below(2)
-    0x060..=0x07c | 0x080..=0x09c | 0x200..=0x7fc => bits_below(32)
+    0x060..=0x07c | 0x080..=0x09c | 0x100..=0x15c | 0x200..=0x7fc => bits_below(32)
     else => none
   }
 }
@@ -23,7 +23,10 @@ pub type Chip {
   registers: Map<Int, u32> = Map(),
   state: Int = 0,
   counted: Int = 0,
-  recorded: List<Access> = [],
+  night: List<Access> = [],
+
+  // The position of every access that it has recorded.
+  recorded: List<Int> = [],
   pub readonly fired_at: Int? = none,
 }
 
@@ -43,9 +46,15 @@ pub fn Chip.loaded(writes: [Write]) -> Chip {
 
 pub fn Chip.clock(edit self, access: Access) {
   if @has_stopped() { return }
-  @recorded.push(access)
-  if @fired_at is not none { return }
+  position = @night.size
+  @night.push(access)
+  if @fired_at is none { @act_on(access) }
 
+  has_ended = @fired_at is not none and @field(0x008, 0, 0) == 1
+  if @fired_at == position or has_ended or not @is_skipped(access) { @recorded.push(position) }
+}
+
+fn Chip.act_on(edit self, access: Access) {
   state_register = 0x020 + 4 * @state
   match @action_code(access) {
     0 => {}
@@ -54,7 +63,7 @@ pub fn Chip.clock(edit self, access: Access) {
       if @field(state_register, 9, 9) == 1 and @counted < @field(counter, 15, 0) {
         @counted += 1
       } else if @field(state_register, 12, 12) == 1 {
-        @fired_at = @recorded.size - 1
+        @fired_at = @night.size - 1
       } else {
         @go_to(@field(state_register, 2, 0))
       }
@@ -65,22 +74,22 @@ pub fn Chip.clock(edit self, access: Access) {
 }
 
 pub fn Chip.has_stopped(self) -> Bool {
-  @fired_at is some(trigger) and @recorded.size - 1 - trigger == @field(0x004, 7, 0)
+  @fired_at is some(trigger)
+    and @recorded.count(position => position > trigger) == @field(0x004, 7, 0)
 }
 
 pub fn Chip.capture(self) -> Capture? {
-  trigger = try @fired_at
+  Positions { before, trigger, after } = try @capture_positions()
   Capture {
-    before: @recorded[max(0, @recorded.size - 256)..trigger],
-    trigger: @recorded[trigger],
-    after: @recorded[trigger + 1..],
+    before: before.map(position => @night[position]),
+    trigger: @night[trigger],
+    after: after.map(position => @night[position]),
   }
 }
 
 pub fn Chip.capture_positions(self) -> Positions? {
   trigger = try @fired_at
-  all = List.filled_by(@recorded.size, position => position)
-  positions = all.last_items(256)
+  positions = @recorded.last_items(256)
   Positions {
     before: positions.filter(position => position < trigger),
     trigger,
@@ -89,6 +98,17 @@ pub fn Chip.capture_positions(self) -> Positions? {
 }
 
 fn Chip.action_code(self, access: Access) -> Int {
+  outputs = @outputs(access)
+  low = 2 * (outputs % 16)
+  @field(0x200 + 192 * @state + 64 * kind_number(access) + 4 * (outputs / 16), low + 1, low)
+}
+
+fn Chip.is_skipped(self, access: Access) -> Bool {
+  outputs = @outputs(access)
+  @field(0x100 + 32 * kind_number(access) + 4 * (outputs / 32), outputs % 32, outputs % 32) == 1
+}
+
+fn Chip.outputs(self, access: Access) -> Int {
   var outputs = 0
   for n in 0..8 {
     source = 0x040 + 4 * n
@@ -97,14 +117,15 @@ fn Chip.action_code(self, access: Access) -> Int {
     if @field(source, 0, 0) == 1 and is_equal { outputs += 1 << n }
   }
 
-  kind = match access.kind {
+  outputs
+}
+
+fn kind_number(access: Access) -> Int {
+  match access.kind {
     :read => 0
     :write => 1
     :fetch => 2
   }
-
-  low = 2 * (outputs % 16)
-  @field(0x200 + 192 * @state + 64 * kind + 4 * (outputs / 16), low + 1, low)
 }
 
 fn Chip.go_to(edit self, state: Int) {

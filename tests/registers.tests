@@ -2,7 +2,7 @@
 
 import random { Rng }
 import tracetrigger {
-  Access, BadWrite, Kind, Pattern, Request, Settings, Step, Unit, Write, compile,
+  Access, BadWrite, Kind, Pattern, Positions, Request, Settings, Step, Unit, Write, compile,
 }
 import ./chip { Chip, listed_bits }
 
@@ -62,10 +62,12 @@ fn any_writes(edit rng: Rng) -> List<Write> {
   writes
 }
 
+fn is_skip(write: Write) -> Bool { 0x100 <= write.offset <= 0x15c }
+
 // Returns whether it fired.
-fn compare(seed: u64) -> Bool {
+fn compare(seed: u64, has_filter: Bool) -> Bool {
   var rng = random.new(seed)
-  writes = any_writes(edit rng)
+  writes = any_writes(edit rng).filter(write => has_filter or not is_skip(write))
   var chip = Chip.loaded(writes), unit = Unit.new(Settings.from_writes(writes))
   for _ in 0..12 {
     batch = List.filled_by(rng.below(1 << rng.below(10)), _ => {
@@ -87,11 +89,32 @@ fn compare(seed: u64) -> Bool {
 }
 
 test "a unit does what REGISTERS.md says, whatever is written to it" (seed: u64) {
-  _ = compare(seed)
+  _ = compare(seed, has_filter: false)
+  _ = compare(seed, has_filter: true)
 }
 
 test "most of the generated writes make a unit that fires" {
-  expect List.filled_by(100, seed => compare(u64(seed))).count(has_fired => has_fired) > 50
+  has_filter = each(false, true)
+  endings = List.filled_by(100, seed => compare(u64(seed), has_filter))
+  expect endings.count(has_fired => has_fired) > 50
+}
+
+test "any one SKIP register is enough to leave an access out" {
+  (kind, n) = (each(Kind.all), u32(each(0..8)))
+
+  // The top three comparators watch the data's low bits, and so choose the register.
+  var writes = compile(Request.new(Step.on(Pattern.accesses()).times(3))).writes()
+  for bit in u32(0)..3 {
+    for (bank, value) in [(u32(0x054), u32(3)), (0x074, 1 << bit), (0x094, 1 << bit)] {
+      writes.push(Write { offset: bank + 4 * bit, value })
+    }
+  }
+
+  writes.push(Write { offset: 0x200 + 64 * u32(Int(kind)) + 8 * n, value: 1 })
+  writes.push(Write { offset: 0x100 + 32 * u32(Int(kind)) + 4 * n, value: 1 })
+  var unit = Unit.new(Settings.from_writes(writes))
+  unit.feed([Access { kind, address: 0, value: n }; 4])
+  expect unit.capture_positions() == Positions { before: [], trigger: 2, after: [] }
 }
 
 test "a count that takes all of a counter's bits, and a second state, fires on its last hit" {
@@ -107,9 +130,16 @@ fn listed_name(offset: u32) -> Text {
     return "ACTION[{place / 192}][{kind}][{place % 64 / 4}]"
   }
 
+  if offset >= 0x100 {
+    place = offset - 0x100
+    kind = ["read", "write", "fetch"][place / 32]
+    return "SKIP[{kind}][{place % 32 / 4}]"
+  }
+
   match offset {
     0x000 => "CLEAR"
     0x004 => "AFTER"
+    0x008 => "FILTER"
     0x010..=0x014 => "COUNTER[{(offset - 0x010) / 4}]"
     0x020..=0x03c => "STATE[{(offset - 0x020) / 4}]"
     0x040..=0x05c => "SOURCE[{(offset - 0x040) / 4}]"
