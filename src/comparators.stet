@@ -1,4 +1,5 @@
-// Chooses comparators whose outputs are enough to tell what any access does in any step.
+// Chooses comparators whose outputs are enough to tell what any access does in any step, and
+// whether it passes the filter.
 //
 // The comparators aren't chosen for one pattern at a time. All of a request's ranges on one set of
 // lines are considered together, so steps share whatever they can. Where its parts take fewer side
@@ -8,18 +9,18 @@ import ./action { Action }
 import ./blocks { Run, separating_blocks }
 import ./bus { Kind, Lines, all_bits }
 import ./pattern { Check, Pattern }
-import ./request { Request }
+import ./request { Filter, Request }
 import ./settings { Comparator }
 
 // The list may be longer than the unit has room for.
 internal fn comparators_for(request: Request) -> List<Comparator> {
-  causes = causes_of(request)
+  causes = causes_of(request) + filter_causes(request.filter)
   Lines.all.flat_map(lines => fewest_comparators(causes, lines).into_list())
 }
 
 // During the step, an access that matches the pattern leads to the action. `owner` is the step that
-// named the pattern, or none if the request did.
-data Cause { step: Int, owner: Int?, action: Action, pattern: Pattern }
+// named the pattern, or none if the request did. The filter's causes are of no step.
+data Cause { step: Int?, owner: Int?, action: Action, pattern: Pattern }
 
 fn causes_of(request: Request) -> List<Cause> {
   var causes = List<Cause>()
@@ -33,6 +34,13 @@ fn causes_of(request: Request) -> List<Cause> {
   causes
 }
 
+// The filter asks of the comparators what a step would, since "leave out" beats "record only" as a
+// reset beats a hit.
+fn filter_causes(filter: Filter) -> List<Cause> {
+  filter.record_only.map(pattern => Cause { step: none, owner: none, action: :count, pattern })
+    + filter.leave_out.map(pattern => Cause { step: none, owner: none, action: :reset, pattern })
+}
+
 // Pooling can cost more than it saves. A list of registers merges into one mask, but not once
 // another part's address has cut a hole in it. So this also tries the parts side by side.
 fn fewest_comparators(causes: [Cause], lines: Lines) -> Set<Comparator> {
@@ -42,14 +50,19 @@ fn fewest_comparators(causes: [Cause], lines: Lines) -> Set<Comparator> {
 
   var apart = Set<Comparator>()
 
-  // allow(may-not-terminate): each of the three ways to divide can only be used once.
+  // allow(may-not-terminate): each of the four ways to divide can only be used once.
   for part in parts { apart.add_all(fewest_comparators(part, lines)) }
   if apart.size < pooled.size { apart } else { pooled }
 }
 
-// Divides a request into its steps and its resets, a step into its hits, recounts and resets, and
-// one of those into the patterns that differ only in their ranges on these lines.
+// Divides a request into its trigger and its filter, a trigger into its steps and its resets, a
+// step or a filter into its lists of patterns, and one of those into the patterns that differ only
+// in their ranges on these lines.
 fn parts_of(causes: [Cause], lines: Lines) -> List<List<Cause>> {
+  if causes.any(cause => cause.step is none) and causes.any(cause => cause.step is not none) {
+    return causes.group_by(cause => cause.step is none).values()
+  }
+
   by_owner = causes.group_by(cause => cause.owner)
   if by_owner.size > 1 { return by_owner.values() }
 
@@ -82,7 +95,7 @@ fn comparator(lines: Lines, mask: u32, value: u32) -> Comparator {
 }
 
 // All that has to hold for a pattern to match, apart from its ranges on the lines in question.
-data Context { step: Int, kind: Kind, checks: List<Check> }
+data Context { step: Int?, kind: Kind, checks: List<Check> }
 
 // In the context with this number, a word that passes the ranges causes the action.
 data Rule { context: Int, action: Action, ranges: List<Check> }

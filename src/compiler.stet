@@ -64,6 +64,7 @@ pub fn place(request: Request) -> Placement fails Refusal {
   proof covering_stands_for(coverage, request, settings)
   fill_tables(edit settings, request, entries, coverage)
   settings.set_kept_after(kept_after)
+  if request.filter_ends() { settings.set_filter_ends() }
 
   if not is_faithful(request, settings, entries) { panic("the settings don't match the request") }
   Placement { settings, coverage }
@@ -135,6 +136,7 @@ fn fill_tables(edit settings: Settings, request: Request, entries: [Progress], c
   for address in coverage.addresses {
     for access in coverage.accesses_at(address) {
       outputs = settings.outputs(access)
+      if not request.passes(access) { settings.set_skip(access.kind, outputs) }
       for state, entry in entries {
         settings.set_table_entry(state, access.kind, outputs, request.action(entry.step, access))
       }

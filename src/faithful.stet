@@ -12,6 +12,8 @@ import ./settings { Position, Settings, StateId, state_count }
 internal fn is_faithful(request: Request, settings: Settings, entries: [Progress]) -> Bool {
   claim if result { fire_together(request, settings) }
 
+  if settings.filter_ends() != request.filter_ends() { return false }
+  if settings.has_filter() and not request.has_filter() { return false }
   if not (states_agree(request, settings, entries) and tables_agree(request, settings, entries)) {
     return false
   }
@@ -94,6 +96,7 @@ fn agrees_at(
   for at, access in accesses {
     invariant every done in accesses[..at] { acts_alike(request, settings, entries, done) }
 
+    if settings.passes(access) != request.passes(access) { return false }
     for id, entry in entries {
       if settings.action(id, access) != request.action(entry.step, access) { return false }
     }

@@ -67,3 +67,20 @@ test "it rejects settings that miss one access in 2^64" {
   settings = compile(Request(everything))
   expect not is_faithful(Request(everything.reset_on(exception)), settings, [Progress {}])
 }
+
+test "it rejects settings that record one access in 2^64 too many, or too few" {
+  plain = Request(Step.on(Pattern.reads()))
+  exception = Pattern.reads().at(0x1234_5678).with_value(all_bits - 5)
+  (fewer, more) =
+    (plain.leave_out(Pattern.fetches()).leave_out(exception), plain.leave_out(Pattern.fetches()))
+  expect is_faithful(fewer, compile(fewer), [Progress {}])
+  expect not is_faithful(fewer, compile(more), [Progress {}])
+  expect not is_faithful(more, compile(fewer), [Progress {}])
+}
+
+test "it rejects settings whose filter ends when it shouldn't, or doesn't when it should" {
+  lasting = wanted().leave_out(Pattern.fetches())
+  ending = lasting.end_filter_at_trigger()
+  expect not is_faithful(lasting, compile(ending), entries)
+  expect not is_faithful(ending, compile(lasting), entries)
+}

@@ -58,14 +58,27 @@ pub fn Step.reset_on(take self, take pattern: Pattern) -> Step {
   self
 }
 
+// Which accesses the buffer records. It has no say in where the trigger fires.
+internal data Filter {
+  record_only: List<Pattern> = [],
+  leave_out: List<Pattern> = [],
+  ends_at_trigger: Bool = false,
+}
+
 pub type Request {
   internal readonly steps: List<Step>,
   internal readonly resets: List<Pattern> = [],
   internal readonly kept_after: u32 = 128,
+  internal readonly filter: Filter = Filter {},
 } where steps.size >= 1
 
 pub fn Request.new(take first: Step) -> Request {
-  claim result == (Request { steps: [old first], resets: [], kept_after: 128 })
+  claim result == (Request {
+    steps: [old first],
+    resets: [],
+    kept_after: 128,
+    filter: Filter { record_only: [], leave_out: [], ends_at_trigger: false },
+  })
 
   Request { steps: [first] }
 }
@@ -86,14 +99,57 @@ pub fn Request.reset_on(take self, take pattern: Pattern) -> Request {
   self
 }
 
-// How many accesses to capture after the trigger. The rest of the buffer has those before it.
+// How many accesses to record after the trigger. The rest of the buffer has those before it.
 pub fn Request.keep_after(take self, count: u32) -> Request {
   claim result.wanted_after() == count
-  claim result.steps == old @steps and result.resets == old @resets
+  claim result.steps == old @steps and result.resets == old @resets and result.filter == old @filter
 
   @kept_after = count
   self
 }
+
+// Once there's such a pattern, an access has to match one of them to be recorded.
+pub fn Request.record_only(take self, take pattern: Pattern) -> Request {
+  claim result == (Request {
+    ..old self,
+    filter: Filter { ..old @filter, record_only: old @filter.record_only + [old pattern] },
+  })
+
+  @filter.record_only.push(pattern)
+  self
+}
+
+// An access that matches isn't recorded, even if it matches a pattern of `record_only`.
+pub fn Request.leave_out(take self, take pattern: Pattern) -> Request {
+  claim result == (Request {
+    ..old self,
+    filter: Filter { ..old @filter, leave_out: old @filter.leave_out + [old pattern] },
+  })
+
+  @filter.leave_out.push(pattern)
+  self
+}
+
+// Records every access after the trigger, to show what code ran next.
+pub fn Request.end_filter_at_trigger(take self) -> Request {
+  claim result == (Request { ..old self, filter: Filter { ..old @filter, ends_at_trigger: true } })
+
+  @filter.ends_at_trigger = true
+  self
+}
+
+// Whether the access passes the filter, so long as that hasn't ended.
+pub fn Request.passes(self, access: Access) -> Bool {
+  not any_matches(@filter.leave_out, access)
+    and (@filter.record_only.is_empty() or any_matches(@filter.record_only, access))
+}
+
+internal fn Request.has_filter(self) -> Bool {
+  not (@filter.record_only.is_empty() and @filter.leave_out.is_empty())
+}
+
+// With no patterns, there's no filter to end.
+internal fn Request.filter_ends(self) -> Bool { @has_filter() and @filter.ends_at_trigger }
 
 pub spec fn Request.wanted_after(self) -> Int { @kept_after }
 
@@ -175,13 +231,16 @@ internal fn Request.action(self, step: Int, access: Access) -> Action {
   if any_matches(current.hits, access) { :count } else { :ignore }
 }
 
-// Every check that `action` can make.
+// Every check that `action` or `passes` can make.
 internal fn Request.checks(self) -> List<Check> {
   claim every check: Check {
     if @makes(check) { result.has(check) }
   }
 
-  patterns = @resets + @steps.flat_map(step => step.hits + step.recounts + step.resets)
+  patterns = @resets
+    + @steps.flat_map(step => step.hits + step.recounts + step.resets)
+    + @filter.record_only
+    + @filter.leave_out
   patterns.flat_map(pattern => pattern.checks)
 }
 
@@ -190,9 +249,12 @@ fn any_matches(patterns: [Pattern], access: Access) -> Bool {
 }
 
 internal spec fn Request.makes(self, check: Check) -> Bool {
-  is_in(@resets, check) or any step in @steps {
-    is_in(step.hits, check) or is_in(step.recounts, check) or is_in(step.resets, check)
-  }
+  is_in(@filter.record_only, check)
+    or is_in(@filter.leave_out, check)
+    or is_in(@resets, check)
+    or any step in @steps {
+      is_in(step.hits, check) or is_in(step.recounts, check) or is_in(step.resets, check)
+    }
 }
 
 spec fn is_in(patterns: [Pattern], check: Check) -> Bool {

@@ -65,6 +65,19 @@ test "a count that's given last keeps the step's alternatives, recounts and rese
   expect Request(on('s')).then(step).evaluate(activity("sakbraasab")) == 9
 }
 
+test "the filter and the trigger can be given in either order" {
+  filter_first =
+    Request(on('a')).end_filter_at_trigger().leave_out(letter('x')).record_only(letter('y'))
+  expect filter_first.keep_after(3).then(on('b')).reset_on(letter('r'))
+    == Request(on('a'))
+      .keep_after(3)
+      .then(on('b'))
+      .reset_on(letter('r'))
+      .record_only(letter('y'))
+      .leave_out(letter('x'))
+      .end_filter_at_trigger()
+}
+
 test "what's kept after the trigger can be given before the other calls" {
   expect Request(on('a')).keep_after(3).then(on('b')).reset_on(letter('r'))
     == Request(on('a')).then(on('b')).reset_on(letter('r')).keep_after(3)
