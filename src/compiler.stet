@@ -20,6 +20,10 @@ pub fn compile(request: Request) -> Settings fails Refusal {
     fails :states(needed) and needed == states_needed(request)
   } else if not counts_fit(request, 8) {
     fails :counters
+  } else if comparators_for(request).size > 8 and request.has_filter() {
+    fails :comparators_with_filter(needed, without)
+      and needed == comparators_for(request).size
+      and without == comparators_for(request.without_filter()).size
   } else if comparators_for(request).size > 8 {
     fails :comparators(needed) and needed == comparators_for(request).size
   } else if request.wanted_after() + 1 > 256 {
@@ -54,7 +58,11 @@ pub fn place(request: Request) -> Placement fails Refusal {
 
   plan = plan_for(request)
   comparators = comparators_for(request)
-  if comparators.size > comparator_count { fail :comparators(comparators.size) }
+  if comparators.size > comparator_count {
+    if not request.has_filter() { fail :comparators(comparators.size) }
+    fail :comparators_with_filter(comparators.size, comparators_for(request.without_filter()).size)
+  }
+
   kept_after = u8.of(request.kept_after) else fail :buffer(Int(request.kept_after) + 1)
 
   var settings = Settings.cleared()

@@ -148,6 +148,8 @@ internal fn Request.has_filter(self) -> Bool {
   not (@filter.record_only.is_empty() and @filter.leave_out.is_empty())
 }
 
+internal fn Request.without_filter(self) -> Request { Request { ..self, filter: Filter {} } }
+
 // With no patterns, there's no filter to end.
 internal fn Request.filter_ends(self) -> Bool { @has_filter() and @filter.ends_at_trigger }
 

@@ -1,6 +1,6 @@
 // Requests that choose which accesses the buffer records.
 
-import tracetrigger { Access, Pattern, Positions, Request, Settings, Step, Unit, compile }
+import tracetrigger { Access, Pattern, Positions, Refusal, Request, Settings, Step, Unit, compile }
 
 const command: u32 = 0x4000_0000
 const status: u32 = 0x4000_0104
@@ -165,4 +165,44 @@ test "the listing names the filter's registers" {
     0x240  0x00000004  ACTION[0][write][0]
 
     """
+}
+
+fn spread(first: u32, last: u32) -> List<u32> {
+  from_to(first, last).map(n => 0x1111_1111 * u32(n))
+}
+
+fn on_writes_to(addresses: [u32]) -> Request {
+  var step = Step.on(Pattern.writes().at(addresses[0]))
+  for address in addresses[1..] { step = step.or_on(Pattern.writes().at(address)) }
+  Request.new(step)
+}
+
+fn recording_reads(take request: Request, addresses: [u32]) -> Request {
+  for address in addresses { request = request.record_only(Pattern.reads().at(address)) }
+  request
+}
+
+test "the filter shares the trigger's comparators, and a refusal gives the count without it" {
+  trigger = on_writes_to(spread(1, 5))
+  expect comparators_in(compile(recording_reads(trigger, spread(1, 5)))) == 5
+  expect comparators_in(compile(recording_reads(trigger, spread(6, 8)))) == 8
+  expect compile(recording_reads(trigger, spread(6, 9))) fails :comparators_with_filter(9, 5)
+}
+
+expect "{Refusal.comparators_with_filter(9, 5)}"
+  == "out of comparators: the best placement found takes 9 with the filter and 5 without, "
+    + "and the unit has 8"
+
+test "a trigger that's too large alone is given both counts just when it has a filter" {
+  trigger = on_writes_to(spread(1, 9))
+  expect compile(trigger.leave_out(Pattern.fetches())) fails :comparators_with_filter(9, 9)
+  expect compile(trigger.end_filter_at_trigger()) fails :comparators(9)
+}
+
+test "a filter's range that takes too many comparators is refused, though a wider one would fit" {
+  request = Request.new(Step.on(Pattern.fetches()))
+  (ragged, wider) = (Pattern.writes().in_range(0, 0x5_5554), Pattern.writes().in_range(0, 0x5_5fff))
+  expect compile(request.record_only(ragged)) fails :comparators_with_filter(10, 0)
+  expect compile(request.leave_out(ragged)) fails :comparators_with_filter(10, 0)
+  expect compile(request.record_only(wider)) succeeds
 }

@@ -75,7 +75,8 @@ test "eight steps take one comparator at most for each thing that they watch" (s
 // Counts them even if there are too many.
 fn comparators_needed(request: Request) -> Int {
   placement = place(request) catch refusal {
-    :comparators(needed) = refusal else panic("it has states to spare")
+    :comparators(needed) | :comparators_with_filter(needed, _) =
+      refusal else panic("it has states to spare")
     return needed
   }
 
@@ -196,4 +197,52 @@ test "a bit's set and clear take one comparator, whichever bit it is" {
   )
 
   expect comparators_in(compile(request)) == 1
+}
+
+fn with_filter(take request: Request, record_only: [Pattern], leave_out: [Pattern]) -> Request {
+  for pattern in record_only { request = request.record_only(pattern) }
+  for pattern in leave_out { request = request.leave_out(pattern) }
+  request
+}
+
+// A list that merges into one mask, or a few ragged ranges that do best when they're pooled.
+fn any_patterns(edit rng: Rng, base: u32) -> List<Pattern> {
+  if rng.chance(0.5) { return any_list(edit rng, base, Pattern.writes()) }
+  ends = List.filled_by(3, _ => base ^ u32(rng.below(64))).sorted()
+  things: List<Thing> = [:addresses(ends[0], ends[1]), :addresses(ends[1], ends[2])]
+  List.filled_by(1 + rng.below(2), _ => any_pattern(edit rng, things))
+}
+
+fn any_trigger(edit rng: Rng, base: u32) -> Request {
+  sequence(List.filled_by(1 + rng.below(4), _ => on_any(any_patterns(edit rng, base))), [])
+}
+
+test "a trigger and a filter take no more comparators than they do alone, in any order" (
+  seed: u64,
+) {
+  var rng = random.new(seed)
+  base = u32.wrap(rng.next())
+  trigger = any_trigger(edit rng, base)
+  record_only = if rng.chance(0.7) { any_patterns(edit rng, base) } else { [] }
+  leave_out = if rng.chance(0.7) { any_patterns(edit rng, base) } else { [] }
+
+  filter_alone = with_filter(Request.new(Step.on(Pattern.accesses())), record_only, leave_out)
+  together = comparators_needed(with_filter(trigger, record_only, leave_out))
+  expect together <= comparators_needed(trigger) + comparators_needed(filter_alone)
+  expect together
+    == comparators_needed(with_filter(trigger, record_only.reversed(), leave_out.reversed()))
+}
+
+test "a filter on kinds, or on just what a step watches, takes no comparator" (seed: u64) {
+  var rng = random.new(seed)
+  base = u32.wrap(rng.next())
+  hits = any_patterns(edit rng, base)
+  trigger = any_trigger(edit rng, base).then(on_any(hits))
+  for request in [
+    with_filter(trigger, [Pattern.reads_and_writes()], [Pattern.reads()]),
+    with_filter(trigger, hits, []),
+    with_filter(trigger, [], hits),
+  ] {
+    expect comparators_needed(request) == comparators_needed(trigger)
+  }
 }
