@@ -2,6 +2,7 @@
 
 part proofs/compiler
 
+import ./bus { Access }
 import ./comparators { comparators_for }
 import ./counters { Plan, plan_counters, takes_enough_states, two_counts_fit }
 import ./coverage { Coverage, covering_stands_for }
@@ -9,10 +10,11 @@ import ./faithful { fire_together, is_faithful }
 import ./refusal { Refusal }
 import ./request { Progress, Request }
 import ./settings { CounterId, Settings, State, comparator_count, max_counter_hits, state_count }
-import ./stuck { can_finish, first_stuck_step, is_stuck }
+import ./stuck { can_finish, can_record, first_stuck_step, is_stuck }
 
 // If several resources run out, the refusal names the first of states, counters, comparators and
-// buffer. Only a request that fits is refused for a stuck step.
+// buffer. Only a request that fits is refused for a stuck step, and last of all for a filter that
+// nothing passes.
 pub fn compile(request: Request) -> Settings fails Refusal {
   claim if succeeds { fire_together(request, result) }
   claim if succeeds { result.kept_after() == request.wanted_after() }
@@ -30,6 +32,8 @@ pub fn compile(request: Request) -> Settings fails Refusal {
     fails :buffer(needed) and needed == request.wanted_after() + 1
   } else if not can_finish(request, request.steps.size) {
     fails :never_fires(step) and is_stuck(request, step - 1) and can_finish(request, step - 1)
+  } else if (every access: Access { not request.passes(access) }) {
+    fails :records_nothing
   } else {
     succeeds
   }
@@ -43,14 +47,15 @@ pub fn compile(request: Request) -> Settings fails Refusal {
 
   Placement { settings, coverage } = place(request)
   if first_stuck_step(request, coverage) is some(step) { fail :never_fires(step + 1) }
+  if not can_record(request, coverage) { fail :records_nothing }
   settings
 }
 
 // A request's settings, and the accesses that their tables were filled from.
 pub type Placement { pub readonly settings: Settings, coverage: Coverage }
 
-// Fits the request onto the unit, without asking whether it can ever fire. It's `pub` for the
-// generated tests, which check sharing and firing on every request that they draw.
+// Fits the request onto the unit, without asking whether it can ever fire or record. It's `pub` for
+// the generated tests, which check sharing and firing on every request that they draw.
 pub fn place(request: Request) -> Placement fails Refusal {
   claim if succeeds { fire_together(request, result.settings) }
   claim if succeeds { result.settings.kept_after() == request.wanted_after() }

@@ -7,7 +7,7 @@ import ./settings { buffer_size, comparator_count, counter_count, state_count }
 // it takes with the filter and then without.
 //
 // `never_fires` is for a request that fits, and has the first step that can't be finished, counting
-// from 1.
+// from 1. `records_nothing` is for one that fits and can fire.
 pub type Refusal =
   | comparators(Int)
   | counters
@@ -15,6 +15,7 @@ pub type Refusal =
   | buffer(Int)
   | never_fires(Int)
   | comparators_with_filter(Int, Int)
+  | records_nothing
 
 Refusal is Shown {
   fn text(self) -> Text {
@@ -31,6 +32,7 @@ Refusal is Shown {
         "out of buffer: the request keeps {needed} accesses, and the unit holds {buffer_size}"
       :never_fires(step) =>
         "never fires: step {step} matches no access, or only accesses that reset or recount"
+      :records_nothing => "records nothing: no access passes the filter"
     }
   }
 }

@@ -1,4 +1,4 @@
-// Finds a step that nothing on the bus could ever finish.
+// Finds a step that nothing on the bus could ever finish, or a filter that nothing could pass.
 
 part proofs/stuck
 
@@ -68,5 +68,13 @@ fn counts_at(request: Request, step: Int, coverage: Coverage, address: u32) -> B
   hits = request.steps[step].hits
   coverage.accesses_at(address).any(access => {
     hits.any(hit => hit.matches(access)) and request.action(step, access) is :count
+  })
+}
+
+internal fn can_record(request: Request, coverage: Coverage) -> Bool {
+  claim result == any access: Access { request.passes(access) }
+
+  coverage.addresses.any(address => {
+    coverage.accesses_at(address).any(access => request.passes(access))
   })
 }

@@ -206,3 +206,38 @@ test "a filter's range that takes too many comparators is refused, though a wide
   expect compile(request.leave_out(ragged)) fails :comparators_with_filter(10, 0)
   expect compile(request.record_only(wider)) succeeds
 }
+
+test "a filter that nothing passes is refused, after every other refusal" {
+  block = Pattern.reads().in_range(0x4000_0100, 0x4000_01ff)
+  readings = Request.new(on_command()).record_only(Pattern.reads().at(status))
+  nothing = readings.leave_out(block)
+  expect compile(nothing) fails :records_nothing
+  expect compile(nothing.end_filter_at_trigger()) fails :records_nothing
+  expect compile(nothing.keep_after(256)) fails :buffer(257)
+  expect compile(nothing.reset_on(Pattern.writes().at(command))) fails :never_fires(1)
+  expect compile(readings.leave_out(block.with_value(0))) succeeds
+
+  too_wide = on_writes_to(spread(1, 9)).leave_out(Pattern.accesses())
+  expect compile(too_wide) fails :comparators_with_filter(9, 9)
+  expect compile(nothing.then(on_command().times(524_288))) fails :states(9)
+}
+
+expect "{Refusal.records_nothing}" == "records nothing: no access passes the filter"
+
+test "one access that passes is enough, wherever it lies" {
+  address = each(u32(0), status, 0xffff_ffff)
+  value = each(u32(0), 0x8000_0000, 0xffff_ffff)
+  request = Request.new(on_command())
+    .record_only(Pattern.reads())
+    .leave_out(Pattern.accesses().outside_range(address, address))
+    .leave_out(Pattern.reads().without_value(value))
+  night = [read_of(address, value), read_of(address, value ^ 1), write_to(command)]
+  expect fed(compile(request), night).capture_positions()?.before == [0]
+  expect compile(request.leave_out(Pattern.reads().with_value(value))) fails :records_nothing
+}
+
+test "a pattern that matches nothing still counts as one to record only" {
+  nothing = Pattern.reads().at(command).at(status)
+  expect compile(one_after_command().record_only(nothing)) fails :records_nothing
+  expect compile(one_after_command().leave_out(nothing)) succeeds
+}

@@ -23,7 +23,11 @@ pub proof fn shared_counts_fit(request: Request, first: Int, second: Int) {
   }
 
   claim if compile(request) fails refusal {
-    refusal is :comparators(_) | :comparators_with_filter(_, _) | :buffer(_) | :never_fires(_)
+    refusal is :comparators(_)
+      | :comparators_with_filter(_, _)
+      | :buffer(_)
+      | :never_fires(_)
+      | :records_nothing
   }
 
   two_counts_fit(request.steps.map(step => Int(step.repeats)), first, second)
