@@ -2,7 +2,9 @@
 // description of a request, and calls nothing of the package's.
 
 import random { Rng }
-import tracetrigger { Access, Kind, Pattern, Request, Settings, Step, Unit, compile }
+import tracetrigger {
+  Access, Capture, Kind, Pattern, Positions, Request, Settings, Step, Unit, compile,
+}
 import /src/compiler { place }
 import ./chip { Chip }
 
@@ -314,4 +316,101 @@ test "many of the crowded requests stick at the first step, many later, and many
   expect verdicts.count(verdict => verdict is :first_step_stuck) > 40
   expect verdicts.count(verdict => verdict is :later_step_stuck) > 40
   expect verdicts.count(verdict => verdict is :can_fire) > 100
+}
+
+data Filter { record_only: List<Event>, leave_out: List<Event>, ends_at_trigger: Bool }
+
+fn Filter.passes(self, access: Access) -> Bool {
+  if @leave_out.any(event => event.happens(access)) { return false }
+  @record_only.size == 0 or @record_only.any(event => event.happens(access))
+}
+
+// Keeps no buffer. It lists all that pass on each side of the trigger, and takes the nearest.
+fn Filter.nearest(self, night: [Access], trigger: Int, kept_after: Int) -> Positions {
+  positions = List.filled_by(night.size, position => position)
+  earlier = positions[..trigger].filter(position => @passes(night[position]))
+  later = positions[trigger + 1..].filter(position => @ends_at_trigger or @passes(night[position]))
+  after = later.first_items(kept_after)
+  Positions { before: earlier.last_items(255 - after.size), trigger, after }
+}
+
+fn Filter.added_to(self, take request: Request) -> Request {
+  for event in @leave_out { request = request.leave_out(event.pattern()) }
+  if @ends_at_trigger { request = request.end_filter_at_trigger() }
+  for event in @record_only { request = request.record_only(event.pattern()) }
+  request
+}
+
+fn Dice.filter(edit self) -> Filter {
+  pool = @events(1, 0) + @events(2, 1) + @events(1, 2)
+  Filter {
+    record_only: @some_of(pool, 0, 2),
+    leave_out: @some_of(pool, 0, 2),
+    ends_at_trigger: @rng.chance(0.3),
+  }
+}
+
+type Recording = no_settings | records_nothing | no_trigger | has_room | overflows
+
+fn compare_filtered(seed: u64) -> Recording {
+  var dice = Dice(seed)
+  (story, filter, kept_after) = (dice.story(), dice.filter(), dice.rng.below(256))
+  request = filter.added_to(story.request().keep_after(u32(kept_after)))
+  can_pass = dice.every_sort_of_access().any(access => filter.passes(access))
+  settings = compile(request) catch refusal {
+    if refusal is not :records_nothing { return :no_settings }
+    expect not can_pass
+    return :records_nothing
+  }
+
+  expect can_pass
+
+  // The night begins with accesses that the first step doesn't count, so that the buffer can fill.
+  lead = (dice.activity() + dice.activity()).filter(access => {
+    not story.counts(story.waits[0], access)
+  })
+
+  night = lead + dice.activity()
+  expect night.all(access => request.passes(access) == filter.passes(access))
+
+  var unit = Unit.new(Settings.from_writes(settings.writes())), fed = 0
+  trigger = story.ends_at(night)
+  while fed < night.size {
+    batch = night[fed..].first_items(dice.rng.below(2 << dice.rng.below(10)))
+    unit.feed(batch)
+    fed += batch.size
+    if trigger is some(position) and position < fed {
+      expect_capture(unit, night, filter.nearest(night[..fed], position, kept_after), kept_after)
+    } else {
+      expect unit.capture() is none and unit.capture_positions() is none and not unit.has_stopped()
+    }
+  }
+
+  var chip = Chip.loaded(settings.writes())
+  for access in night { chip.clock(access) }
+  expect chip.capture_positions() == unit.capture_positions()
+
+  positions = unit.capture_positions() else return :no_trigger
+  if positions.before.size + positions.after.size == 255 { :overflows } else { :has_room }
+}
+
+fn expect_capture(unit: Unit, night: [Access], expected: Positions, kept_after: Int) {
+  expect unit.fired_at == expected.trigger and unit.capture_positions() == expected
+  expect unit.has_stopped() == (expected.after.size == kept_after)
+  expect unit.capture() == Capture {
+    before: expected.before.map(position => night[position]),
+    trigger: night[expected.trigger],
+    after: expected.after.map(position => night[position]),
+  }
+}
+
+test "after every batch, a filtered capture has the accesses that the model does" (seed: u64) {
+  _ = compare_filtered(seed)
+}
+
+test "many of the filtered nights fill the buffer, many don't, and some filters record nothing" {
+  recordings = List.filled_by(300, seed => compare_filtered(u64(seed)))
+  expect recordings.count(recording => recording is :overflows) > 40
+  expect recordings.count(recording => recording is :has_room) > 20
+  expect recordings.count(recording => recording is :records_nothing) > 10
 }
