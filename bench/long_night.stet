@@ -1,7 +1,8 @@
 // Runs a night of more than 2^32 accesses through the unit as it's really built, with the vector
-// instructions that ordinary tests don't use. The fault comes at the very end.
+// instructions that ordinary tests don't use. The fault comes at the very end. One unit records
+// everything, and another leaves out the fetches.
 
-import tracetrigger { Access, Capture, Pattern, Request, Settings, Step, Unit, compile }
+import tracetrigger { Access, Capture, Pattern, Positions, Request, Settings, Step, Unit, compile }
 
 const batch_size = 100_000
 const quiet_batches = 43_000
@@ -16,15 +17,30 @@ fn quiet_batch() -> List<Access> {
   batch
 }
 
+fn loaded(request: Request) -> Unit { Unit.new(Settings.from_writes(compile(request).writes())) }
+
+// The positions of the third bad reading, of the one after it, and of the last of these before it.
+fn around_fault(earlier: [Int]) -> Positions {
+  start = quiet_batches * batch_size
+  before = earlier.last_items(252) + [start, start + 1]
+  Positions { before, trigger: start + 2, after: [start + 3] }
+}
+
 fn main() -> u8 {
   readings = Pattern.reads().at(status)
   step = Step.on(readings.with_bits(4, mask: 4)).times(3).recount_on(readings.with_bits(0, mask: 4))
-  var unit = Unit.new(Settings.from_writes(compile(Request.new(step).keep_after(1)).writes()))
+  request = Request.new(step).keep_after(1)
+  var unit = loaded(request), filtered = loaded(request.leave_out(Pattern.fetches()))
 
   quiet = quiet_batch()
-  for _ in 0..quiet_batches { unit.feed(quiet) }
+  for _ in 0..quiet_batches {
+    unit.feed(quiet)
+    filtered.feed(quiet)
+  }
+
   fault = [4, 5, 6, 7, 8].map(value => reading(u32(value)))
   unit.feed(fault)
+  filtered.feed(fault)
 
   expected = Capture {
     before: quiet.last_items(252) + fault[..2],
@@ -34,6 +50,14 @@ fn main() -> u8 {
 
   if unit.fired_at != quiet_batches * batch_size + 2 or unit.capture() != expected {
     Log.line("the unit didn't capture the third bad reading")
+    return 1
+  }
+
+  last_batch = List.filled_by(batch_size, n => (quiet_batches - 1) * batch_size + n)
+  every_reading = List.filled_by(3 * quiet_batches, n => n / 3 * batch_size + 10 * (n % 3 + 1))
+  if unit.capture_positions() != around_fault(last_batch)
+      or filtered.capture_positions() != around_fault(every_reading) {
+    Log.line("a capture doesn't have the right positions")
     return 1
   }
 

@@ -1,5 +1,5 @@
-// Times the simulated unit with all eight comparators in use. The argument is how many millions of
-// accesses to run in each case.
+// Times the simulated unit with all eight comparators in use, with no filter and with some. The
+// argument is how many millions of accesses to run in each case.
 
 import random
 import tracetrigger { Access, Kind, Pattern, Request, Step, Unit, compile }
@@ -34,16 +34,16 @@ fn batch(rarity: Int) -> List<Access> {
   accesses
 }
 
-fn time_unit(rarity: Int, millions: Int) {
+fn time_unit(name: Str, timed: Request, rarity: Int, millions: Int) {
   accesses = batch(rarity)
-  var unit = Unit.new(compile(request()))
+  var unit = Unit.new(compile(timed))
   start = Clock.monotonic()
   for _ in 0..millions * (1_000_000 / batch_size) { unit.feed(accesses) }
   elapsed = Clock.monotonic() - start
 
   if unit.fired_at is not none { panic("the request can't fire") }
   nanoseconds = elapsed.float_seconds() * 1000.0 / F64(millions)
-  Console.print("1 in {rarity} watched: {elapsed}, {nanoseconds.to_fixed(2)} ns for each access")
+  Console.print("{name}, 1 in {rarity} watched: {nanoseconds.to_fixed(2)} ns for each access")
 }
 
 fn main() -> u8 {
@@ -53,6 +53,18 @@ fn main() -> u8 {
     return 2
   }
 
-  for rarity in [1000, 10, 1] { time_unit(rarity, millions) }
+  // Kinds come at random, so leaving out fetches is the hardest for a processor to predict.
+  register = Pattern.accesses().at(registers)
+  cases = [
+    ("no filter", request()),
+    ("few recorded", request().record_only(register)),
+    ("most recorded", request().leave_out(register)),
+    ("no fetches", request().leave_out(Pattern.fetches())),
+  ]
+
+  for (name, timed) in cases {
+    for rarity in [1000, 10, 1] { time_unit(name, timed, rarity, millions) }
+  }
+
   0
 }
