@@ -1,6 +1,7 @@
 // Chases a fault in a made-up mount controller. Now and then its encoder reports a bad checksum,
 // which is harmless. Once a night that happens three times running during a slew, and the servo
-// kicks the motor. The crew wants to see what the controller was doing just then.
+// kicks the motor. The crew wants to see what the controller was doing just then, and leaves out
+// its instruction fetches to make room for that.
 
 import tracetrigger { Access, Pattern, Request, Settings, Step, Unit, compile }
 
@@ -24,6 +25,7 @@ fn fault_request() -> Request {
     .then(Step.on(bad_reading).times(3).recount_on(good_reading))
     .then(Step.on(kick.at(azimuth_torque)).or_on(kick.at(altitude_torque)))
     .reset_on(Pattern.writes().at(command).with_value(track))
+    .leave_out(Pattern.fetches())
     .keep_after(3)
 }
 
@@ -47,9 +49,11 @@ fn add_tick(edit bus: List<Access>, tick: Int) {
   ])
 }
 
-fn print_access(marker: Str, access: Access) {
+fn print_access(marker: Str, position: Int, access: Access) {
   kind = access.kind.name.pad_end(5)
-  Console.print("{marker} {kind}  0x{access.address.hex(8)}  0x{access.value.hex(8)}")
+  Console.print(
+    "{marker} {position.with_commas()}  {kind}  0x{access.address.hex(8)}  0x{access.value.hex(8)}"
+  )
 }
 
 fn watch(settings: Settings) {
@@ -61,15 +65,16 @@ fn watch(settings: Settings) {
     if unit.has_stopped() { break }
   }
 
-  (some(position), some(capture)) = (unit.fired_at, unit.capture()) else {
+  (some(positions), some(capture)) = (unit.capture_positions(), unit.capture()) else {
     Console.print("The night was quiet.")
     return
   }
 
-  Console.print("Fired on access {position.with_commas()}:")
-  for access in capture.before.last_items(11) { print_access(" ", access) }
-  print_access(">", capture.trigger)
-  for access in capture.after { print_access(" ", access) }
+  Console.print("Fired on access {positions.trigger.with_commas()}:")
+  shown = positions.before.last_items(11)
+  for index, access in capture.before.last_items(11) { print_access(" ", shown[index], access) }
+  print_access(">", positions.trigger, capture.trigger)
+  for index, access in capture.after { print_access(" ", positions.after[index], access) }
 }
 
 fn main() {
