@@ -1,8 +1,8 @@
 // Laws about several calls, in the crew's terms. This file is only here for its proofs.
 
-import ./src/request { ends_on_first_match, ends_on_last_repeat }
-import ./src/datasheet { fires_on, held, is_listed, records_after }
-import ./src/settings { clear_forgets, fires_as_listed }
+import ./src/request { ends_on_first_match, ends_on_last_repeat, filter_has_no_say }
+import ./src/datasheet { fires_on, has_ends, held, is_listed, is_skipped, records_after }
+import ./src/settings { clear_forgets, filters_as_listed, fires_as_listed }
 import ./src/stuck { fires_unless_stuck, stuck_never_fires }
 import ./tracetrigger {
   Access, BadWrite, Capture, Pattern, Request, Settings, Step, Unit, Write, compile,
@@ -43,10 +43,22 @@ pub fn trigger_on(request: Request, activity: List<Access>) -> Int? {
   compile(request).evaluate(activity)
 }
 
-// Settings that the crew is given can always be made to fire.
+// A filter never changes which access the trigger fires on.
+pub fn filtered_trigger(request: Request, activity: List<Access>) -> Int? {
+  claim if succeeds { result == request.trigger_alone().evaluate(activity) }
+
+  proof filter_has_no_say(request, activity)
+  compile(request).evaluate(activity)
+}
+
+// Settings that the crew is given can always be made to fire, and their filter passes something.
 pub fn settings_for(request: Request) -> Settings {
   claim if succeeds {
     any activity: List<Access> { result.evaluate(activity) is not none }
+  }
+
+  claim if succeeds {
+    any access: Access { request.passes(access) }
   }
 
   settings = compile(request)
@@ -99,8 +111,20 @@ pub fn writes_for(request: Request) -> List<Write> {
       and every activity: List<Access> { fires_on(result, activity) == request.evaluate(activity) }
   }
 
+  claim if succeeds {
+    has_ends(result) == request.wants_filter_to_end()
+      and every access: Access { is_skipped(result, access) == not request.passes(access) }
+  }
+
   settings = compile(request)
   writes = settings.writes()
+  prove every access: Access {
+    is_skipped(writes, access) == not request.passes(access)
+      and has_ends(writes) == request.wants_filter_to_end()
+  } by {
+    filters_as_listed(settings, writes, access)
+  }
+
   prove every activity: List<Access> {
     fires_on(writes, activity) == settings.evaluate(activity)
   } by {

@@ -10,6 +10,7 @@ test "each law covers a request that fits and fires" {
   expect trigger_on_range(2, 3, night) == 3
   expect trigger_on_repeats(Pattern.reads().at(7), 2, night) == 2
   expect trigger_on(request, night) == 2
+  expect filtered_trigger(request.leave_out(Pattern.reads().at(7)), night) == 2
   expect settings_for(request).evaluate(night) == 2
   expect reload(writes_for(request.keep_after(9)), compile(request)) == compile(request)
   expect watch(request, night, [1, 0, 2]) == (some(2), some(capture))

@@ -2,37 +2,39 @@
 
 part proofs/compiler
 
-import ./bus { Access }
 import ./comparators { comparators_for }
 import ./counters { Plan, plan_counters, takes_enough_states, two_counts_fit }
 import ./coverage { Coverage, covering_stands_for }
-import ./faithful { fire_together, is_faithful }
+import ./faithful { filter_alike, fire_together, is_faithful }
 import ./refusal { Refusal }
 import ./request { Progress, Request }
 import ./settings { CounterId, Settings, State, comparator_count, max_counter_hits, state_count }
-import ./stuck { can_finish, can_record, first_stuck_step, is_stuck }
+import ./stuck { can_finish, can_record, first_stuck_step, is_stuck, passes_nothing }
 
 // If several resources run out, the refusal names the first of states, counters, comparators and
 // buffer. Only a request that fits is refused for a stuck step, and last of all for a filter that
 // nothing passes.
 pub fn compile(request: Request) -> Settings fails Refusal {
-  claim if succeeds { fire_together(request, result) }
+  claim if succeeds {
+    fire_together(request, result) and filter_alike(request, result)
+  }
+
   claim if succeeds { result.kept_after() == request.wanted_after() }
   claim if states_needed(request) > 8 {
     fails :states(needed) and needed == states_needed(request)
   } else if not counts_fit(request, 8) {
     fails :counters
-  } else if comparators_for(request).size > 8 and request.has_filter() {
+  } else if comparators_for(request).size > 8 and request.is_filtered() {
     fails :comparators_with_filter(needed, without)
       and needed == comparators_for(request).size
-      and without == comparators_for(request.without_filter()).size
+      and without == comparators_for(request.trigger_alone()).size
   } else if comparators_for(request).size > 8 {
     fails :comparators(needed) and needed == comparators_for(request).size
   } else if request.wanted_after() + 1 > 256 {
     fails :buffer(needed) and needed == request.wanted_after() + 1
   } else if not can_finish(request, request.steps.size) {
     fails :never_fires(step) and is_stuck(request, step - 1) and can_finish(request, step - 1)
-  } else if (every access: Access { not request.passes(access) }) {
+  } else if passes_nothing(request) {
     fails :records_nothing
   } else {
     succeeds
@@ -58,6 +60,7 @@ pub type Placement { pub readonly settings: Settings, coverage: Coverage }
 // the generated tests, which check sharing and firing on every request that they draw.
 pub fn place(request: Request) -> Placement fails Refusal {
   claim if succeeds { fire_together(request, result.settings) }
+  claim if succeeds { filter_alike(request, result.settings) }
   claim if succeeds { result.settings.kept_after() == request.wanted_after() }
   claim if succeeds { result.coverage.stands_for(request) }
 

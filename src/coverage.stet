@@ -2,7 +2,7 @@
 
 import ./bus { Access, Kind, Lines }
 import ./pattern { Check, Span }
-import ./request { Request, checks_decide_action }
+import ./request { Request, checks_decide_action, checks_decide_passing }
 import ./samples { are_alike, samples }
 import ./settings { Comparator, Settings, StateId, comparator_count }
 
@@ -84,18 +84,19 @@ internal spec fn covers(words: [u32], lines: Lines, request: Request, settings: 
   }
 }
 
-// Whatever an access does to a step, one of these does too.
+// Whatever an access does to a step and in the filter, one of these does too.
 internal spec fn Coverage.stands_for(self, request: Request) -> Bool {
   every step in 0..request.steps.size {
     every access: Access { @has_one_like(access, request, step) }
   }
 }
 
-spec fn Coverage.has_one_like(self, access: Access, request: Request, step: Int) -> Bool {
+internal spec fn Coverage.has_one_like(self, access: Access, request: Request, step: Int) -> Bool {
   0 <= step < request.steps.size and any address in @addresses {
     any value in @values {
       request.action(step, Access { kind: access.kind, address, value })
-        == request.action(step, access)
+          == request.action(step, access)
+        and request.passes(Access { kind: access.kind, address, value }) == request.passes(access)
     }
   }
 }
@@ -136,7 +137,9 @@ internal proof fn alike_act_alike(
   require look_alike(a.value, b.value, :data, request, settings)
   claim request.action(step, a) == request.action(step, b)
   claim settings.action(state, a) == settings.action(state, b)
+  claim request.passes(a) == request.passes(b) and settings.passes(a) == settings.passes(b)
 
   checks_decide_action(request, step, a, b)
+  checks_decide_passing(request, a, b)
   prove every id in 0..comparator_count { settings.is_matched(id, a) == settings.is_matched(id, b) }
 }

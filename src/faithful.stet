@@ -10,7 +10,9 @@ import ./settings { Position, Settings, StateId, state_count }
 
 // `entries` says how far the request has got when the unit enters each state that's in use.
 internal fn is_faithful(request: Request, settings: Settings, entries: [Progress]) -> Bool {
-  claim if result { fire_together(request, settings) }
+  claim if result {
+    fire_together(request, settings) and filter_alike(request, settings)
+  }
 
   if settings.filter_ends() != request.filter_ends() { return false }
   if settings.has_filter() and not request.has_filter() { return false }
@@ -31,6 +33,12 @@ internal spec fn fire_together(request: Request, settings: Settings) -> Bool {
   every activity: List<Access> {
     settings.fires_from(Position {}, activity, 0) == request.ends_from(Progress {}, activity, 0)
   }
+}
+
+internal spec fn filter_alike(request: Request, settings: Settings) -> Bool {
+  (every access: Access { settings.passes(access) == request.passes(access) })
+    and settings.filter_ends() == request.wants_filter_to_end()
+    and (request.is_filtered() or not settings.has_filter())
 }
 
 fn states_agree(request: Request, settings: Settings, entries: [Progress]) -> Bool {

@@ -140,6 +140,11 @@ pub fn Request.end_filter_at_trigger(take self) -> Request {
 
 // Whether the access passes the filter, so long as that hasn't ended.
 pub fn Request.passes(self, access: Access) -> Bool {
+  claim result
+    == ((every pattern in @filter.leave_out { not pattern.matches(access) })
+      and (@filter.record_only.size == 0
+        or any pattern in @filter.record_only { pattern.matches(access) }))
+
   not any_matches(@filter.leave_out, access)
     and (@filter.record_only.is_empty() or any_matches(@filter.record_only, access))
 }
@@ -154,6 +159,18 @@ internal fn Request.without_filter(self) -> Request { Request { ..self, filter: 
 internal fn Request.filter_ends(self) -> Bool { @has_filter() and @filter.ends_at_trigger }
 
 pub spec fn Request.wanted_after(self) -> Int { @kept_after }
+
+pub spec fn Request.is_filtered(self) -> Bool {
+  @filter.record_only.size + @filter.leave_out.size > 0
+}
+
+// Whether every access after the trigger is wanted, even one that the filter's patterns rule out.
+pub spec fn Request.wants_filter_to_end(self) -> Bool { @is_filtered() and @filter.ends_at_trigger }
+
+// The same request, with no filter.
+pub spec fn Request.trigger_alone(self) -> Request {
+  Request { steps: @steps, resets: @resets, kept_after: @kept_after }
+}
 
 pub spec fn Request.step_count(self) -> Int { @steps.size }
 

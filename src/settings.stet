@@ -6,7 +6,8 @@ part writes, proofs/writes
 import ./action { Action }
 import ./bus { Access, Kind, Lines }
 import ./datasheet {
-  action_code, fires_on, fires_on_rest, held, is_listed, is_output_set, listed_bits, output_bits,
+  action_code, fires_on, fires_on_rest, has_ends, held, is_listed, is_output_set, is_skipped,
+  listed_bits, output_bits,
 }
 
 internal const comparator_count = 8

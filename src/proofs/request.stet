@@ -22,6 +22,18 @@ internal proof fn checks_decide_action(request: Request, step: Int, a: Access, b
   checks_decide_match(request.steps[step].hits, a, b)
 }
 
+internal proof fn checks_decide_passing(request: Request, a: Access, b: Access) {
+  require a.kind == b.kind
+  require every check: Check {
+    if request.makes(check) { passes_alike(check, a, b) }
+  }
+
+  claim request.passes(a) == request.passes(b)
+
+  checks_decide_match(request.filter.record_only, a, b)
+  checks_decide_match(request.filter.leave_out, a, b)
+}
+
 proof fn checks_decide_match(patterns: [Pattern], a: Access, b: Access) {
   require a.kind == b.kind
   require every check: Check {
@@ -79,5 +91,24 @@ pub proof fn ends_on_last_repeat(
 
   if start < activity.size and not (hit.matches(activity[start]) and hits + 1 == repeats) {
     ends_on_last_repeat(request, hit, repeats, activity, start + 1)
+  }
+}
+
+// A request ends where it would with no filter.
+pub proof fn filter_has_no_say(request: Request, activity: [Access]) {
+  claim request.evaluate(activity) == request.trigger_alone().evaluate(activity)
+
+  ends_alike(request, request.trigger_alone(), Progress {}, activity, 0)
+}
+
+proof fn ends_alike(a: Request, b: Request, progress: Progress, activity: [Access], position: Int) {
+  require a.steps == b.steps, a.resets == b.resets
+  decreases activity.size - position
+  claim a.ends_from(progress, activity, position) == b.ends_from(progress, activity, position)
+
+  if 0 <= position < activity.size
+      and progress.step < a.steps.size
+      and a.next_progress(progress, a.action(progress.step, activity[position])) is some(next) {
+    ends_alike(a, b, next, activity, position + 1)
   }
 }
