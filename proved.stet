@@ -5,7 +5,7 @@ import ./src/datasheet { fires_on, has_ends, held, is_listed, is_skipped, record
 import ./src/settings { clear_forgets, filters_as_listed, fires_as_listed }
 import ./src/stuck { fires_unless_stuck, stuck_never_fires }
 import ./tracetrigger {
-  Access, BadWrite, Capture, Pattern, Request, Settings, Step, Unit, Write, compile,
+  Access, BadWrite, Capture, Pattern, Positions, Request, Settings, Step, Unit, Write, compile,
 }
 
 // A trigger on an address range fires on the first access inside it, and on none outside it.
@@ -135,15 +135,28 @@ pub fn writes_for(request: Request) -> List<Write> {
 }
 
 // The crew's whole night: they compile a request, load a unit from its writes, and feed it batches
-// of these sizes and then the rest. Returns where it fired, and what it captured.
-pub fn watch(request: Request, night: List<Access>, sizes: List<Size>) -> (Int?, Capture?) {
+// of these sizes and then the rest. Returns where it fired, what it captured, and its positions.
+pub fn watch(
+  request: Request,
+  night: List<Access>,
+  sizes: List<Size>,
+) -> (Int?, Capture?, Positions?) {
   claim never fails BadWrite(_)
   claim if succeeds { result.0 == request.evaluate(night) }
   claim if succeeds {
     match result.0 {
-      some(trigger) =>
-        result.1 is some(capture) and capture.is_around(night, trigger, request.wanted_after())
-      none => result.1 is none
+      some(trigger) => result.1 is some(capture)
+        and result.2 is some(positions)
+        and positions.trigger == trigger
+        and capture.is_at(positions, night)
+        and positions.are_nearest(
+          night,
+          request.wanted_after(),
+          request.wants_filter_to_end(),
+          access => request.passes(access),
+        )
+        and (request.is_filtered() or capture.is_around(night, trigger, request.wanted_after()))
+      none => result.1 is none and result.2 is none
     }
   }
 
@@ -151,7 +164,11 @@ pub fn watch(request: Request, night: List<Access>, sizes: List<Size>) -> (Int?,
 }
 
 // Once there are settings, nothing can crash or hang, and so lose the night.
-pub fn run_loaded(settings: Settings, night: List<Access>, sizes: List<Size>) -> (Int?, Capture?) {
+pub fn run_loaded(
+  settings: Settings,
+  night: List<Access>,
+  sizes: List<Size>,
+) -> (Int?, Capture?, Positions?) {
   claim never panics
   claim terminates
 
@@ -165,5 +182,5 @@ pub fn run_loaded(settings: Settings, night: List<Access>, sizes: List<Size>) ->
   }
 
   unit.feed(night[start..])
-  (unit.fired_at, unit.capture())
+  (unit.fired_at, unit.capture(), unit.capture_positions())
 }

@@ -1,8 +1,10 @@
 // The trace buffer, which keeps the last accesses that it has recorded until it's time to stop.
 
+part proofs/buffer
+
 import ./bus { Access }
 import ./scanner { Scanner }
-import ./settings { buffer_size }
+import ./settings { Settings, buffer_size }
 
 internal data Buffer {
   accesses: List<Access> = [],
@@ -37,28 +39,48 @@ internal simd fn Buffer.record_passing(
   activity: [Access],
   fired_at: Int?,
   scanner: Scanner,
+  night: ProofOnly<List<Access>>,
 ) {
+  spec settings = scanner.settings
+  spec start = night.size - activity.size
+
+  proved require start >= 0 and night[start..] == activity
+  proved require @has_passing(night, fired_at, settings) and @has_reached(start, fired_at, settings)
+  claim @has_passing(night, fired_at, settings) and @has_reached(night.size, fired_at, settings)
+  claim @accesses.size <= buffer_size
+
   (kept_after, filter_ends) = (scanner.settings.kept_after(), scanner.settings.filter_ends())
-  for access in activity {
+  for at, access in activity {
+    invariant @has_passing(night, fired_at, settings)
+      and @has_reached(start + at, fired_at, settings)
+
     is_after = fired_at is some(trigger) and trigger < @watched
     if is_after and @followed == kept_after { break }
 
+    spec before = self
     if scanner.passes(access) or fired_at == @watched or (is_after and filter_ends) {
-      @push(access)
-      if is_after { @followed += 1 }
-    }
+      // Trimming moves all that's kept, so within a batch the buffer may grow to a few times its
+      // size.
+      if @accesses.size >= 4 * buffer_size {
+        @trim()
+        proof trimming_keeps(before, self, night, fired_at, settings)
+      }
 
-    @watched += 1
+      spec trimmed = self
+      @accesses.push(access)
+      @positions.push(@watched)
+      if is_after { @followed += 1 }
+      @watched += 1
+      proof recording_keeps(trimmed, self, night, fired_at, settings)
+    } else {
+      @watched += 1
+      proof skipping_keeps(before, self, night, fired_at, settings)
+    }
   }
 
+  spec untrimmed = self
   @trim()
-}
-
-// Trimming moves all that's kept, so within a batch the buffer may grow to a few times its size.
-fn Buffer.push(edit self, access: Access) {
-  if @accesses.size >= 4 * buffer_size { @trim() }
-  @accesses.push(access)
-  @positions.push(@watched)
+  proof trimming_keeps(untrimmed, self, night, fired_at, settings)
 }
 
 fn Buffer.trim(edit self) {
@@ -70,18 +92,11 @@ fn drop_oldest<T>(edit items: List<T>) {
   if items.size > buffer_size { items.remove_range(0, items.size - buffer_size) }
 }
 
-internal fn Buffer.position_of(self, index: Int) -> Int {
-  if @positions.is_empty() { @watched - @accesses.size + index } else { @positions[index] }
+// Where each of the accesses came in the night, with a filter or without.
+internal fn Buffer.all_positions(self) -> List<Int> {
+  if not @positions.is_empty() { return @positions }
+  List.filled_by(@accesses.size, index => @watched - @accesses.size + index)
 }
 
 // Where the trigger is among the accesses, once there has been one.
 internal fn Buffer.trigger_index(self) -> Int { @accesses.size - 1 - @followed }
-
-// What it holds after a night with no filter.
-internal spec fn Buffer.has_last_of(self, night: [Access], fired_at: Int?, kept_after: u8) -> Bool {
-  @watched == min((fired_at else night.size) + 1 + kept_after, night.size)
-    and 0 <= @watched <= night.size
-    and @accesses == night[max(0, @watched - buffer_size)..@watched]
-    and @positions.size == 0
-    and @followed == if fired_at is some(trigger) { @watched - trigger - 1 } else { 0 }
-}

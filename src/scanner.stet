@@ -29,6 +29,9 @@ internal type Scanner {
   claim every id in 0..comparator_count { @lanes.holds(id, @settings.comparator(id)) }
   claim @tables.size == state_count
     and every state in 0..state_count { is_unpacked(@tables[state], @settings, state) }
+  claim every kind: Kind {
+    every outputs: u8 { @skips[Int(kind)][outputs] == @settings.skips(kind, outputs) }
+  }
 
 internal fn Scanner.new(settings: Settings) -> Scanner {
   claim result.settings == settings
@@ -78,6 +81,8 @@ fn unpack(settings: Settings, state: StateId, kind: Kind) -> [Action; 256] {
 }
 
 fn unpack_skips(settings: Settings, kind: Kind) -> [Bool; 256] {
+  claim every outputs: u8 { result[outputs] == settings.skips(kind, outputs) }
+
   var skips = [false; 256]
   for outputs in 0..256 { skips[outputs] = settings.skips(kind, u8(outputs)) }
   skips
@@ -85,6 +90,9 @@ fn unpack_skips(settings: Settings, kind: Kind) -> [Bool; 256] {
 
 // Does what Settings.passes does. It's only quick inside a `simd fn`.
 internal inline fn Scanner.passes(self, access: Access) -> Bool {
+  claim result == @settings.passes(access)
+
+  proof compares_alike(self, access)
   not @skips[Int(access.kind)][@lanes.outputs(access)]
 }
 

@@ -186,6 +186,8 @@ internal fn Settings.passes(self, access: Access) -> Bool {
 
 // Whether any SKIP bit is set.
 internal fn Settings.has_filter(self) -> Bool {
+  claim result or every access: Access { @passes(access) }
+
   @registers[skip_bank..skip_bank + skip_words].any(word => word != 0)
 }
 

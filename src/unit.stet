@@ -2,10 +2,10 @@
 
 part proofs/unit
 
-import ./buffer { Buffer }
+import ./buffer { Buffer, are_rising, has_no_gaps, night_goes_on }
 import ./bus { Access }
 import ./scanner { Scanner }
-import ./settings { Position, Settings }
+import ./settings { Position, Settings, buffer_size }
 
 // What the trace buffer holds around the trigger, oldest first.
 pub data Capture { before: List<Access>, trigger: Access, after: List<Access> }
@@ -14,8 +14,54 @@ pub data Capture { before: List<Access>, trigger: Access, after: List<Access> }
 // Capture, since a new field would break the programs that take one apart or compare it.
 pub data Positions { before: List<Int>, trigger: Int, after: List<Int> }
 
-// It has the trigger, as many as are wanted of the accesses that have followed it, and as many of
-// those before it as make 256 in all.
+// Besides the trigger, these are just the accesses nearest to it that pass: as many as are wanted
+// of those that have followed it, and as many of those before it as make 256 in all.
+pub spec fn Positions.are_nearest(
+  self,
+  night: [Access],
+  wanted_after: Int,
+  filter_ends: Bool,
+  passes: fn(Access) -> Bool,
+) -> Bool {
+  size = @before.size + 1 + @after.size
+  start = if size < 256 { 0 } else { @before.first() else @trigger }
+  end = if @after.size < wanted_after { night.size } else { (@after.last() else @trigger) + 1 }
+  size <= 256
+    and @after.size <= wanted_after
+    and are_all_that_pass(@before, night, start, @trigger, passes)
+    and are_all_that_pass(@after, night, @trigger + 1, end, access => filter_ends or passes(access))
+}
+
+// They're in order, and none is missing from this part of the night.
+spec fn are_all_that_pass(
+  positions: [Int],
+  night: [Access],
+  start: Int,
+  end: Int,
+  passes: fn(Access) -> Bool,
+) -> Bool {
+  0 <= start <= end <= night.size
+    and are_rising(positions)
+    and (every position in positions { start <= position < end and passes(night[position]) })
+    and every position in start..end {
+      if passes(night[position]) { positions.has(position) }
+    }
+}
+
+// Each of its accesses is the one that the night has at that position.
+pub spec fn Capture.is_at(self, positions: Positions, night: [Access]) -> Bool {
+  are_at(@before, positions.before, night)
+    and night.get(positions.trigger) == @trigger
+    and are_at(@after, positions.after, night)
+}
+
+spec fn are_at(accesses: [Access], positions: [Int], night: [Access]) -> Bool {
+  accesses.size == positions.size
+    and every i in 0..positions.size { night.get(positions[i]) == accesses[i] }
+}
+
+// With no filter, it has the trigger, as many as are wanted of the accesses that have followed it,
+// and as many of those before it as make 256 in all.
 pub spec fn Capture.is_around(self, night: [Access], position: Int, wanted_after: Int) -> Bool {
   0 <= position < night.size
     and 0 <= wanted_after < 256
@@ -48,6 +94,13 @@ pub type Unit {
   claim @has_filter == @scanner.settings.has_filter()
   claim if not @has_filter { @buffer.has_last_of(@fed, @fired_at, @kept_after) }
 
+  // With one, it has the last of those that are wanted.
+  claim if @has_filter {
+    @buffer.has_passing(@fed, @fired_at, @scanner.settings)
+      and @buffer.has_reached(@fed.size, @fired_at, @scanner.settings)
+      and @buffer.accesses.size <= buffer_size
+  }
+
 pub spec fn Unit.settings(self) -> Settings { @scanner.settings }
 
 // The batches that it has been fed, joined together.
@@ -69,13 +122,16 @@ pub fn Unit.feed(edit self, activity: [Access]) {
   claim @settings() == (old self).settings() and @night() == (old self).night() + activity
 
   proof carries_on(@scanner.settings, @fed, activity)
+  spec earlier = @fed
+  spec was_fired_at = @fired_at
   @fed = proof_only(@fed + activity)
   if @fired_at is none and @scanner.run(edit @position, activity) is some(index) {
     @fired_at = @buffer.watched + index
   }
 
   if @has_filter {
-    @buffer.record_passing(activity, @fired_at, @scanner)
+    proof night_goes_on(@buffer, earlier, activity, was_fired_at, @fired_at, @scanner.settings)
+    @buffer.record_passing(activity, @fired_at, @scanner, @fed)
   } else {
     @buffer.record_all(activity, @fired_at, @kept_after)
   }
@@ -83,7 +139,8 @@ pub fn Unit.feed(edit self, activity: [Access]) {
 
 // Whether it has fired, and recorded all that it was asked to keep after that.
 pub fn Unit.has_stopped(self) -> Bool {
-  claim if not @has_filter {
+  claim result == (@capture_positions() is some(positions) and positions.after.size == @kept_after)
+  claim if not @settings().has_filter() {
     result == (@fired_at is some(trigger) and trigger + @settings().kept_after() < @night().size)
   }
 
@@ -94,7 +151,11 @@ pub fn Unit.has_stopped(self) -> Bool {
 pub fn Unit.capture(self) -> Capture? {
   claim never panics
   claim (result is none) == (@fired_at is none)
-  claim if not @has_filter and @fired_at is some(trigger) {
+  claim if result is some(capture) {
+    @capture_positions() is some(positions) and capture.is_at(positions, @night())
+  }
+
+  claim if not @settings().has_filter() and @fired_at is some(trigger) {
     result is some(capture) and capture.is_around(@night(), trigger, @settings().kept_after())
   }
 
@@ -106,8 +167,24 @@ pub fn Unit.capture(self) -> Capture? {
 
 // Returns the position of each access in `capture()`, or none until the unit fires.
 pub fn Unit.capture_positions(self) -> Positions? {
+  spec settings = @settings()
+
+  claim never panics
+  claim result?.trigger == @fired_at
+  claim if result is some(positions) {
+    positions.are_nearest(
+      @night(),
+      settings.kept_after(),
+      settings.filter_ends(),
+      access => settings.passes(access),
+    )
+  }
+
   trigger = try @fired_at
-  positions = List.filled_by(@buffer.accesses.size, index => @buffer.position_of(index))
+  positions = @buffer.all_positions()
   index = @buffer.trigger_index()
-  Positions { before: positions[..index], trigger, after: positions[index + 1..] }
+  proof if not @has_filter { has_no_gaps(@buffer, positions, @fed, trigger, settings) }
+  split = Positions { before: positions[..index], trigger, after: positions[index + 1..] }
+  proof splits_at_trigger(Buffer { ..@buffer, positions }, split, @fed, settings)
+  split
 }

@@ -6,14 +6,18 @@ proof fn looks_up_action(scanner: Scanner, state: StateId, access: Access) {
   claim scanner.tables[state][Int(access.kind)][scanner.lanes.outputs(access)]
     == scanner.settings.action(state, access)
 
+  compares_alike(scanner, access)
+}
+
+proof fn compares_alike(scanner: Scanner, access: Access) {
+  claim scanner.lanes.outputs(access) == scanner.settings.outputs(access)
+
   lanes = scanner.lanes
   prove every k in 0..comparator_count {
     scanner.settings.is_matched(k, access)
       == (((access.address & lanes.address_masks[k]) | (access.value & lanes.data_masks[k]))
         == lanes.values[k])
   }
-
-  prove lanes.outputs(access) == scanner.settings.outputs(access)
 }
 
 // From the start, the unit's definition comes to the access at this index in this position.

@@ -1,4 +1,4 @@
-// Why it doesn't matter where the night is cut into batches.
+// Why it doesn't matter where the night is cut into batches, and why the buffer holds the capture.
 
 part of unit
 
@@ -77,4 +77,21 @@ proof fn fires_later(
         is some(next) {
     fires_later(settings, next, earlier, batch, index + 1)
   }
+}
+
+proof fn splits_at_trigger(buffer: Buffer, split: Positions, night: [Access], settings: Settings) {
+  spec trigger = split.trigger
+  spec index = buffer.positions.size - 1 - buffer.followed
+
+  require buffer.has_passing(night, trigger, settings),
+    buffer.has_reached(night.size, trigger, settings)
+  require 0 <= trigger < night.size, 0 <= index < buffer.positions.size <= buffer_size
+  require split.before == buffer.positions[..index], split.after == buffer.positions[index + 1..]
+
+  claim split.are_nearest(
+    night,
+    settings.kept_after(),
+    settings.filter_ends(),
+    access => settings.passes(access),
+  )
 }
