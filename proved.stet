@@ -1,6 +1,6 @@
 // Laws about several calls, in the crew's terms. This file is only here for its proofs.
 
-import ./src/request { ends_on_first_match, ends_on_last_repeat, filter_has_no_say }
+import ./src/request { ends_on_first_match, ends_on_last_repeat }
 import ./src/datasheet { fires_on, has_ends, held, is_listed, is_skipped, records_after }
 import ./src/settings { clear_forgets, filters_as_listed, fires_as_listed }
 import ./src/stuck { fires_unless_stuck, stuck_never_fires }
@@ -47,7 +47,6 @@ pub fn trigger_on(request: Request, activity: List<Access>) -> Int? {
 pub fn filtered_trigger(request: Request, activity: List<Access>) -> Int? {
   claim if succeeds { result == request.trigger_alone().evaluate(activity) }
 
-  proof filter_has_no_say(request, activity)
   compile(request).evaluate(activity)
 }
 

@@ -54,33 +54,28 @@ internal simd fn Buffer.record_passing(
     invariant @has_passing(night, fired_at, settings)
       and @has_reached(start + at, fired_at, settings)
 
-    is_after = fired_at is some(trigger) and trigger < @watched
+    position = @watched
+    is_after = fired_at is some(trigger) and trigger < position
     if is_after and @followed == kept_after { break }
 
-    spec before = self
-    if scanner.passes(access) or fired_at == @watched or (is_after and filter_ends) {
-      // Trimming moves all that's kept, so within a batch the buffer may grow to a few times its
-      // size.
-      if @accesses.size >= 4 * buffer_size {
-        @trim()
-        proof trimming_keeps(before, self, night, fired_at, settings)
-      }
+    // Trimming moves all that's kept, so within a batch it's only done now and then.
+    if @accesses.size >= 4 * buffer_size {
+      spec untrimmed = self
+      @trim()
+      proof trimming_keeps(untrimmed, self, night, fired_at, settings)
+    }
 
-      spec trimmed = self
+    spec before = self
+    @watched += 1
+    if scanner.passes(access) or fired_at == position or (is_after and filter_ends) {
       @accesses.push(access)
-      @positions.push(@watched)
+      @positions.push(position)
       if is_after { @followed += 1 }
-      @watched += 1
-      proof recording_keeps(trimmed, self, night, fired_at, settings)
-    } else {
-      @watched += 1
-      proof skipping_keeps(before, self, night, fired_at, settings)
+      proof recording_keeps(before, self, night, fired_at, settings)
     }
   }
 
-  spec untrimmed = self
   @trim()
-  proof trimming_keeps(untrimmed, self, night, fired_at, settings)
 }
 
 fn Buffer.trim(edit self) {

@@ -79,7 +79,6 @@ internal fn can_record(request: Request, coverage: Coverage) -> Bool {
   proved require coverage.stands_for(request)
   claim result == not passes_nothing(request)
 
-  prove every access: Access { coverage.has_one_like(access, request, 0) }
   coverage.addresses.any(address => passes_at(request, coverage, address))
 }
 

@@ -2,7 +2,7 @@
 
 part proofs/unit
 
-import ./buffer { Buffer, are_rising, has_no_gaps, night_goes_on }
+import ./buffer { Buffer, are_rising, has_no_gaps }
 import ./bus { Access }
 import ./scanner { Scanner }
 import ./settings { Position, Settings, buffer_size }
@@ -122,15 +122,12 @@ pub fn Unit.feed(edit self, activity: [Access]) {
   claim @settings() == (old self).settings() and @night() == (old self).night() + activity
 
   proof carries_on(@scanner.settings, @fed, activity)
-  spec earlier = @fed
-  spec was_fired_at = @fired_at
   @fed = proof_only(@fed + activity)
   if @fired_at is none and @scanner.run(edit @position, activity) is some(index) {
     @fired_at = @buffer.watched + index
   }
 
   if @has_filter {
-    proof night_goes_on(@buffer, earlier, activity, was_fired_at, @fired_at, @scanner.settings)
     @buffer.record_passing(activity, @fired_at, @scanner, @fed)
   } else {
     @buffer.record_all(activity, @fired_at, @kept_after)

@@ -61,10 +61,11 @@ internal spec fn are_rising(positions: [Int]) -> Bool {
 
 // It has watched this many accesses, or else it stopped first.
 internal spec fn Buffer.has_reached(self, count: Int, fired_at: Int?, settings: Settings) -> Bool {
-  @watched == count
-    or (fired_at is some(trigger)
-      and trigger < @watched <= count
-      and @followed == settings.kept_after())
+  @watched == count or (@watched < count and @has_stopped(fired_at, settings))
+}
+
+spec fn Buffer.has_stopped(self, fired_at: Int?, settings: Settings) -> Bool {
+  fired_at is some(trigger) and trigger < @watched and @followed == settings.kept_after()
 }
 
 proof fn trimming_keeps(
@@ -81,21 +82,6 @@ proof fn trimming_keeps(
     after.positions == before.positions[dropped..]
   require after.watched == before.watched, after.followed == before.followed
 
-  claim after.has_passing(night, fired_at, settings)
-}
-
-proof fn skipping_keeps(
-  before: Buffer,
-  after: Buffer,
-  night: [Access],
-  fired_at: Int?,
-  settings: Settings,
-) {
-  require before.has_passing(night, fired_at, settings), before.watched < night.size
-  require not before.has_stopped(fired_at, settings)
-  require not is_wanted(before.watched, night, fired_at, settings)
-  require after.accesses == before.accesses, after.positions == before.positions
-  require after.watched == before.watched + 1, after.followed == before.followed
   claim after.has_passing(night, fired_at, settings)
 }
 
@@ -117,30 +103,6 @@ proof fn recording_keeps(
   claim after.has_passing(night, fired_at, settings)
 }
 
-spec fn Buffer.has_stopped(self, fired_at: Int?, settings: Settings) -> Bool {
-  fired_at is some(trigger) and trigger < @watched and @followed == settings.kept_after()
-}
-
-// What it holds is still right once the night has gone on, even if the trigger is in the new batch.
-internal proof fn night_goes_on(
-  buffer: Buffer,
-  earlier: [Access],
-  batch: [Access],
-  was_fired_at: Int?,
-  fired_at: Int?,
-  settings: Settings,
-) {
-  require buffer.has_passing(earlier, was_fired_at, settings)
-  require fired_at == was_fired_at
-    or (was_fired_at is none and fired_at is some(trigger) and trigger >= earlier.size)
-  claim buffer.has_passing(earlier + batch, fired_at, settings)
-
-  prove every position in 0..earlier.size {
-    is_wanted(position, earlier + batch, fired_at, settings)
-      == is_wanted(position, earlier, was_fired_at, settings)
-  }
-}
-
 // With no filter every access is wanted, so the last of them are the last that are wanted.
 internal proof fn has_no_gaps(
   buffer: Buffer,
@@ -158,8 +120,4 @@ internal proof fn has_no_gaps(
 
   claim numbered.has_passing(night, trigger, settings)
   claim numbered.has_reached(night.size, trigger, settings)
-
-  prove every position in start..buffer.watched { positions.has(position) } by {
-    prove positions[position - start] == position
-  }
 }

@@ -30,6 +30,7 @@ internal proof fn checks_decide_passing(request: Request, a: Access, b: Access) 
 
   claim request.passes(a) == request.passes(b)
 
+  // These are the two lists that `passes` looks at.
   checks_decide_match(request.filter.record_only, a, b)
   checks_decide_match(request.filter.leave_out, a, b)
 }
@@ -91,24 +92,5 @@ pub proof fn ends_on_last_repeat(
 
   if start < activity.size and not (hit.matches(activity[start]) and hits + 1 == repeats) {
     ends_on_last_repeat(request, hit, repeats, activity, start + 1)
-  }
-}
-
-// A request ends where it would with no filter.
-pub proof fn filter_has_no_say(request: Request, activity: [Access]) {
-  claim request.evaluate(activity) == request.trigger_alone().evaluate(activity)
-
-  ends_alike(request, request.trigger_alone(), Progress {}, activity, 0)
-}
-
-proof fn ends_alike(a: Request, b: Request, progress: Progress, activity: [Access], position: Int) {
-  require a.steps == b.steps, a.resets == b.resets
-  decreases activity.size - position
-  claim a.ends_from(progress, activity, position) == b.ends_from(progress, activity, position)
-
-  if 0 <= position < activity.size
-      and progress.step < a.steps.size
-      and a.next_progress(progress, a.action(progress.step, activity[position])) is some(next) {
-    ends_alike(a, b, next, activity, position + 1)
   }
 }
