@@ -1,6 +1,6 @@
 # tracetrigger
 
-Fits a request such as "capture after this happens three times" onto an invented trace unit with 8 masked comparators, 2 counters and 8 states. It returns register settings, and can run them against a controller's bus activity. A request that doesn't fit is refused, with the resource that ran out. It's never approximated. A request that could never fire is refused too.
+Fits a request such as "capture after this happens three times" onto an invented trace unit with 8 masked comparators, 2 counters and 8 states. It returns register settings, and can run them against a controller's bus activity. A request that doesn't fit is refused, with the resource that ran out. It's never approximated. A request that could never fire is refused too. A request may also have a filter, which chooses the accesses that the buffer records.
 
 Add the package with `stet add DIR observatory/tracetrigger`, where DIR is this folder.
 
@@ -13,6 +13,7 @@ fn main() {
   request = Request.new(Step.on(slew))
     .then(Step.on(bad_reading).times(3))
     .reset_on(Pattern.fetches().at(0x0800_0000))
+    .leave_out(Pattern.fetches())  // They still reset, but don't fill the buffer.
 
   settings = compile(request)  // A refusal reads like "out of comparators: …".
   Console.print(settings.listing())
@@ -42,21 +43,26 @@ An `Access` is a `kind` (`:read`, `:write` or `:fetch`), a 32-bit `address` and 
 | `.reset_on(pattern)` | During this step, start the request over. |
 | `Request.new(step)`, `.then(step)` | The steps, in order. The last hit of the last step is the trigger. |
 | `.reset_on(pattern)` | During any step, start over. |
-| `.keep_after(n)` | Capture n accesses after the trigger, in place of 128. |
+| `.keep_after(n)` | Record n accesses after the trigger, in place of 128. |
+| `.record_only(pattern)`, `.leave_out(pattern)` | The filter, with any number of each, in any order. |
+| `.end_filter_at_trigger()` | Record every access after the trigger. With no patterns, it does nothing. |
 
 An access does one thing at most. A reset beats a recount, which beats a hit. A backward range, a value with bits outside its mask and `times(0)` fail with `Invalid`.
+
+An access *passes* the filter if it matches no `leave_out` pattern, and matches a `record_only` pattern or there are none. The buffer records only those that pass, and the trigger, once. The others still hit, recount and reset, and still count toward positions.
 
 ## Compiling and running it
 
 | Call | What it does |
 |-|-|
-| `compile(request)` | Returns `Settings`, or fails with a `Refusal`: `:states(needed)`, `:counters`, `:comparators(needed)`, `:buffer(needed)` or `:never_fires(step)`. |
+| `compile(request)` | Returns `Settings`, or fails with a `Refusal`: `:states(needed)`, `:counters`, `:comparators(needed)`, `:buffer(needed)` or `:never_fires(step)`. A request with a filter gets `:comparators_with_filter(needed, without)` in place of `:comparators`, and `:records_nothing` if no access could pass. |
 | `settings.writes()`, `settings.listing()` | The register writes, as `Write { offset, value }` or as text. REGISTERS.md describes the unit. |
 | `Settings.from_writes(writes)` | Reads them back, or fails with `BadWrite`. |
 | `Unit.new(settings)`, `unit.feed(batch)` | Runs the simulated unit on activity that comes in batches of any size. |
 | `unit.fired_at`, `unit.has_stopped()`, `unit.capture()` | The trigger's position from 0, whether recording has ended, and the buffer's 256 accesses as `before`, `trigger` and `after`. |
 | `unit.capture_positions()` | The position in the night of each of the capture's accesses, as `before`, `trigger` and `after`. |
 | `request.evaluate(activity)`, `settings.evaluate(activity)` | The trigger's position, worked out directly from the request, or plainly from the registers. |
+| `request.passes(access)` | Whether the access passes the filter's patterns. |
 
 A step is *stuck* if no access at all is a hit of it without also matching one of its recounts, its resets or the request's resets. A step on `.at(a).at(b)` is stuck, and so is one that counts bad readings and recounts on every reading. If a request fits but has a stuck step, `:never_fires(step)` names the first, counting from 1.
 
@@ -64,11 +70,14 @@ A step is *stuck* if no access at all is a hit of it without also matching one o
 
 - **Comparators** are shared by the whole request. Its addresses and values take the fewest aligned blocks that tell them apart, and a block may be a hole in another, so 0x1001 to 0x1fff takes two. Blocks that differ in one bit are then merged. Each different `with_bits` test takes a comparator, though one bit's set and clear share.
   - A request never takes more than its steps and its resets would side by side, nor a step more than its hits, recounts and resets would.
+  - The filter shares them too, and its ranges are just as exact. One on kinds alone takes none, and a trigger and a filter never take more than they would side by side.
   - Other masks aren't searched, and a pattern that another makes redundant may still take comparators, so a refused request may still fit if you restate it.
 - **Counters** count up to 65,536, and steps with the same count share one. A third count, or a larger one, is made from spare states, as 107 is from 100 and 7. It's refused only if no setting of the counters fits.
-- **States:** every step takes at least one.
+- **States:** every step takes at least one. The filter takes no state or counter.
 
-The unit takes 2 to 4 ns for each access on one core, so a ten-hour night at a million accesses a second takes one or two minutes (bench/main.stet). Each call of `feed` adds about 40 ns, so give it batches of a hundred or more.
+With no filter, the unit takes 2 to 4 ns for each access on one core, so a ten-hour night at a million accesses a second takes one or two minutes (bench/main.stet). Each call of `feed` adds about 40 ns, so give it batches of a hundred or more.
+
+With a filter it takes 4 to 8 ns, or 14 ns if accesses pass at random, so that night takes two to nine minutes. Ten hours of a servo loop with its fetches left out, 36 billion accesses, took 154 seconds, in no more memory than ten seconds of it.
 
 A request of ordinary size compiles in a few milliseconds, but time and memory grow with the square of a list's length. Listing 4,096 addresses singly takes about a second, and 32,768 take 45 seconds and 3 GB. Listing 1,000 addresses and 1,000 values takes half a minute, and that grows with the cube.
 
@@ -79,6 +88,7 @@ These hold for all inputs. proved.stet has the laws that span several calls.
 **The trigger**
 - If `compile` returns settings, a unit that's loaded from their writes fires on exactly the access that `request.evaluate` finds, however the activity is cut into batches. So does `settings.evaluate`.
 - If `compile` returns settings, there's some activity on which they fire.
+- Settings for a request with a filter fire where the same request with no filter does.
 - Each `Pattern` call matches exactly the kinds, addresses, values or bits that it names, and fails only for a backward range or bits outside its mask.
 - Each `Step` and `Request` call stores what it's given, and keeps all that earlier calls said, except that a second `times` or `keep_after` replaces the first. Only `times(0)` fails.
 - Settings for one range fire on the first access inside it, and on none outside it. Settings for n hits of one pattern fire on the nth.
@@ -86,28 +96,32 @@ These hold for all inputs. proved.stet has the laws that span several calls.
 
 **The registers**
 - The writes read back as the same settings, whatever valid writes came before them. `from_writes` accepts just the registers and bits that REGISTERS.md lists.
-- Read by the rules of REGISTERS.md, a request's writes fire where the request does, and set AFTER to what it asked for. src/datasheet.stet restates those rules for the proof.
+- Read by the rules of REGISTERS.md, a request's writes fire where the request does, and set AFTER to what it asked for. Their SKIP bits leave out just the accesses that don't pass its filter, and they set ENDS just when it has a filter that's to end at the trigger. src/datasheet.stet restates those rules for the proof.
 
 **The capture**
-- After any batches, a unit has a capture only if it has fired, and then always does. That's the trigger, the accesses that have followed it up to the number asked for, and those just before it, up to 256 in all. `has_stopped` is true once all that were asked for have followed.
+- After any batches, a unit has a capture only if it has fired, and then always does. That's the trigger, the first accesses after it that pass up to the number asked for, and the last before it that pass, up to 256 in all. They're in order, and none that passes is missing between them. With no filter, every access passes, and so does every one after the trigger if the filter ends there.
+- `capture_positions` gives the true position of each. `has_stopped` is true just when the capture has all that were asked for after the trigger.
 - Loading settings from their writes, feeding a night in batches and reading the capture never panics or hangs, for any night that would fit in a list.
 
 **Refusals**
-- A request is refused only for the reasons below, and the refusal names the first of states, counters, comparators, buffer and a stuck step. That doesn't prove that no settings of the unit could do what it asks.
+- A request is refused only for the reasons below, and the refusal names the first of states, counters, comparators, buffer, a stuck step and a filter that nothing passes. That doesn't prove that no settings of the unit could do what it asks.
 - `:states(n)` means that the steps take at least n states, and `:counters` that no setting of the two counters makes the counts in 8. Both take each step to have a chain of states of its own. `:buffer(n)` counts the trigger and the accesses that are wanted after it.
 - Up to eight steps whose counts are 1 or either of two numbers up to 65,536 are never refused for states or counters.
-- `:comparators(n)` means only that the search came back with n, which is more than 8. It isn't proved that fewer wouldn't do, and sometimes they would (see "What fits").
+- `:comparators(n)` means only that the search came back with n, which is more than 8. It isn't proved that fewer wouldn't do, and sometimes they would (see "What fits"). A request with a filter gets `:comparators_with_filter(n, m)` instead, where m is what the search comes back with for the same request with no filter.
 - A request that fits is refused with `:never_fires(n)` just when it has a stuck step, and step n is the first. No activity makes that request fire. Some activity finishes the steps before n, and none finishes step n.
+- A request that fits and has no stuck step is refused with `:records_nothing` just when no access passes its filter.
 
 ## What's checked on every call
 
-The search for comparators, and the code that fills in the states and tables, aren't proved. `compile` checks their answer, and it's proved that settings which pass that check agree with the request. Settings that failed would be a panic, so what's proved of `compile` is about the calls that return.
+The search for comparators, and the code that fills in the states, tables and filter registers, aren't proved. `compile` checks their answer, and it's proved that settings which pass that check agree with the request. Settings that failed would be a panic, so what's proved of `compile` is about the calls that return.
 
 ## What's only tested
 
 - That `compile` never panics or hangs, on generated requests.
 - That steps share comparators. Generated requests take at most one for each word, aligned block or bit test that they watch, and no more than their parts do alone. A step that comes again takes no more. These tests include requests with a stuck step. Merging two blocks, and sharing a bit's set and clear, are tried on each of the 32 bits. The search for blocks is compared with brute force on small cases.
+- That the filter shares them. Generated filters take no more with a trigger than the two do alone, whatever the order of their patterns, and none if they're on kinds or on just what a step watches.
 - That `request.evaluate` means what this page says for several steps, alternatives, resets and recounts. It's compared with a separate model on generated requests.
 - That src/datasheet.stet says what REGISTERS.md does. tests/chip.tests is a second reading of that page, and is compared with `Unit` on compiled and on arbitrary writes.
+- That the buffer follows SKIP and ENDS as REGISTERS.md says for writes that `compile` didn't make, by that same comparison.
 - The text of the listing and of the messages, and which kind of `BadWrite` is given.
-- The optimized build, on one night of 4.3 billion accesses (test/long_night.sh).
+- The optimized build, on one night of 4.3 billion accesses, with a filter and without (test/long_night.sh). Speed and memory were measured by hand.
