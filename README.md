@@ -122,6 +122,5 @@ The search for comparators, and the code that fills in the states, tables and fi
 - That the filter shares them. Generated filters take no more with a trigger than the two do alone, whatever the order of their patterns, and none if they're on kinds or on just what a step watches.
 - That `request.evaluate` means what this page says for several steps, alternatives, resets and recounts. It's compared with a separate model on generated requests.
 - That src/datasheet.stet says what REGISTERS.md does. tests/chip.tests is a second reading of that page, and is compared with `Unit` on compiled and on arbitrary writes.
-- That the buffer follows SKIP and ENDS as REGISTERS.md says for writes that `compile` didn't make, by that same comparison.
 - The text of the listing and of the messages, and which kind of `BadWrite` is given.
 - The optimized build, on one night of 4.3 billion accesses, with a filter and without (test/long_night.sh). Speed and memory were measured by hand.

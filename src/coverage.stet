@@ -91,7 +91,7 @@ internal spec fn Coverage.stands_for(self, request: Request) -> Bool {
   }
 }
 
-internal spec fn Coverage.has_one_like(self, access: Access, request: Request, step: Int) -> Bool {
+spec fn Coverage.has_one_like(self, access: Access, request: Request, step: Int) -> Bool {
   0 <= step < request.steps.size and any address in @addresses {
     any value in @values {
       request.action(step, Access { kind: access.kind, address, value })

@@ -12,12 +12,7 @@ internal spec fn Buffer.has_last_of(self, night: [Access], fired_at: Int?, kept_
 }
 
 // Whether the access at this position is recorded, if the buffer hasn't stopped by then.
-internal spec fn is_wanted(
-  position: Int,
-  night: [Access],
-  fired_at: Int?,
-  settings: Settings,
-) -> Bool {
+spec fn is_wanted(position: Int, night: [Access], fired_at: Int?, settings: Settings) -> Bool {
   0 <= position < night.size
     and (settings.passes(night[position])
       or (fired_at is some(trigger)
