@@ -1,7 +1,9 @@
 # Notes
 
 ## Open questions
-- Should the positions be fields of `Capture`? A new field would break today's programs that take a capture apart, or compare it with one that they built. So `Capture` is as it was, and `unit.capture_positions()` gives its positions in the same shape.
+- After a re-arm, should a capture show the buffer just as the old trigger left it? "What it holds stays until newer accesses push it out" clashes with rule 6 in two places. The ticket on re-arming doesn't name that rule, so the rule is kept in both:
+  - Accesses that were fed while the unit had stopped would be missing from the middle of the next capture. So those that pass the filter count as newer accesses, and the next capture has them.
+  - The old trigger, and what followed it once the filter had ended, may not pass the filter. Those that don't pass are left out of the next capture, and take no room in it.
 
 ## Rules that must always hold
 1. The trigger fires on exactly the access that my request describes: never earlier, never later, and never on a night when it didn't happen.
@@ -13,6 +15,8 @@
 7. If I get settings, there's some activity on which they fire.
 8. If I'm told that my request never fires, no activity makes it fire, and the step that's named is the first that can't be finished.
 9. A filter never changes which access the trigger fires on.
+10. A re-armed unit fires on exactly the access that my request describes, in the activity that it's fed from then on.
+11. I'm given that access's position in the whole night, however often I've re-armed.
 
 ## Other rules
 - A reset is a bus access that the crew names. For the controller's reset line, they can name the fetch of its reset vector.
@@ -27,6 +31,10 @@
 - A request with a filter that's refused for comparators is also told what it takes with no filter, even if that's too many as well.
 - A filter that no access at all could pass is refused, even if it ends at the trigger. Every other refusal comes first.
 - The access that finishes one step is never also a hit of the next.
-- A unit fires once. To watch again, make a new one.
+- A unit fires once each time that it's armed. The crew may re-arm it at any time, as often as they like. The request then starts over with the next access that's fed, at its first step and with no hits.
+- Until a re-armed unit fires again, it has no trigger position and no capture, and hasn't stopped.
+- Re-arming doesn't empty the buffer, so a capture reaches back past it.
+- After a re-arm, the number to keep is counted from the new trigger. A filter that ended at the old trigger applies again, and ends at the new one.
+- A capture's positions come from a call of their own, and aren't fields of `Capture`.
 - If the night ends before the unit stops, the capture has what was recorded so far.
 - The crew won't list thousands of addresses, so there's no call for an address mask, and no limit on a list's length.
