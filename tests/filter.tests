@@ -1,52 +1,20 @@
 // Requests that choose which accesses the buffer records.
 
 import tracetrigger { Access, Pattern, Positions, Refusal, Request, Settings, Step, Unit, compile }
-
-const command: u32 = 0x4000_0000
-const status: u32 = 0x4000_0104
-const torque: u32 = 0x4000_0210
-const fetch = Access { kind: :fetch, address: 0x0800_2140, value: 0 }
-
-fn read_of(address: u32, value: u32 = 0) -> Access { Access { kind: :read, address, value } }
-
-fn write_to(address: u32, value: u32 = 0) -> Access { Access { kind: :write, address, value } }
-
-fn on_command() -> Step { Step.on(Pattern.writes().at(command)) }
+import ./mount {
+  command, fed, fetch, from_to, on_command, one_after_command, read_of, servo_night, status,
+  three_bad_readings, torque, write_to,
+}
 
 fn comparators_in(settings: Settings) -> Int {
   settings.writes().count(write => 0x040 <= write.offset < 0x060)
-}
-
-fn from_to(first: Int, last: Int) -> List<Int> { List.filled_by(last - first + 1, n => first + n) }
-
-fn fed(settings: Settings, night: [Access]) -> Unit {
-  var unit = Unit.new(Settings.from_writes(settings.writes()))
-  unit.feed(night)
-  unit
-}
-
-// Each tick is 200 fetches, a reading and a write. Three readings in a row are bad.
-fn servo_night() -> List<Access> {
-  var night = List<Access>()
-  for tick in 0..1000 {
-    night.grow_by(200, fetch)
-    night.extend([read_of(status, if 500 <= tick <= 502 { 4 } else { 0 }), write_to(torque)])
-  }
-
-  night
-}
-
-fn three_bad_readings() -> Request {
-  reading = Pattern.reads().at(status)
-  step = Step.on(reading.with_bits(4, mask: 4)).times(3).recount_on(reading.with_bits(0, mask: 4))
-  Request.new(step).keep_after(2)
 }
 
 test "without its fetches, the buffer holds 128 ticks of a servo loop" {
   settings = compile(three_bad_readings().leave_out(Pattern.fetches()))
   expect comparators_in(settings) == 2
 
-  night = servo_night()
+  night = servo_night([500])
   var unit = Unit.new(settings)
   for batch in night.chunks(each(1, 7, 1000)) { unit.feed(batch) }
 
@@ -60,15 +28,13 @@ test "without its fetches, the buffer holds 128 ticks of a servo loop" {
 }
 
 test "with its fetches, it holds about one" {
-  expect fed(compile(three_bad_readings()), servo_night()).capture_positions()
+  expect fed(compile(three_bad_readings()), servo_night([500])).capture_positions()
     == Positions { before: from_to(101_351, 101_603), trigger: 101_604, after: [101_605, 101_606] }
 }
 
 fn short_night() -> List<Access> {
   [read_of(status), fetch, write_to(command), write_to(command), read_of(status), read_of(status)]
 }
-
-fn one_after_command() -> Request { Request.new(on_command()).keep_after(1) }
 
 test "what's kept after the trigger counts the accesses that are recorded" {
   night = short_night()
