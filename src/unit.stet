@@ -77,7 +77,12 @@ pub type Unit {
   position: Position = Position {},
   buffer: Buffer = Buffer {},
 
-  // The position of the access that fired the trigger, counting from 0 across all batches.
+  // Once it has fired, this is the buffer as it would be with no trigger. It never stops, and its
+  // filter never ends, so a capture that reaches back past a re-arm has nothing missing or extra.
+  history: Buffer? = none,
+
+  // The position of the access that fired the trigger since it was last armed, counting from 0
+  // across all the batches that it was ever fed.
   pub readonly fired_at: Int? = none,
 
   // Every access that it has been fed.
@@ -117,7 +122,7 @@ pub fn Unit.new(settings: Settings) -> Unit {
   }
 }
 
-// A unit fires once, and ignores whatever comes after it has stopped.
+// A unit fires once each time that it's armed, and its capture doesn't change after it has stopped.
 pub fn Unit.feed(edit self, activity: [Access]) {
   claim @settings() == (old self).settings() and @night() == (old self).night() + activity
 
@@ -125,13 +130,24 @@ pub fn Unit.feed(edit self, activity: [Access]) {
   @fed = proof_only(@fed + activity)
   if @fired_at is none and @scanner.run(edit @position, activity) is some(index) {
     @fired_at = @buffer.watched + index
+    @history = @buffer
   }
 
   if @has_filter {
     @buffer.record_passing(activity, @fired_at, @scanner, @fed)
+    if edit @history is some(history) { history.record_passing(activity, none, @scanner, @fed) }
   } else {
     @buffer.record_all(activity, @fired_at, @kept_after)
+    if edit @history is some(history) { history.record_all(activity, none, @kept_after) }
   }
+}
+
+// Forgets any trigger and capture, and starts the request over with the next access that's fed.
+// Positions go on through the night, and the next capture can reach back past this call.
+pub fn Unit.rearm(edit self) {
+  if @history.take() is some(history) { @buffer = history }
+  @position = Position {}
+  @fired_at = none
 }
 
 // Whether it has fired, and recorded all that it was asked to keep after that.
