@@ -13,6 +13,8 @@ The unit starts in state 0. Every move to a state, even the same one, starts the
 
 The buffer holds the last 256 accesses that it has recorded, each with its position in the night. It records an access unless the SKIP bit for its kind and the comparators' outputs is set. It always records the trigger, and if FILTER has ENDS, it ignores SKIP from then on. It stops when it has recorded AFTER accesses past the trigger. An access that isn't recorded still has its action.
 
+Re-arming changes no register. The unit forgets its trigger and goes to state 0, and positions go on. The buffer then holds the night's last 256 accesses whose SKIP bit is clear, including any that came while it had stopped.
+
 Registers have 32 bits, and those that aren't listed are reserved. Offsets are in bytes.
 
 | Offset | Register | Bits |

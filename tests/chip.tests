@@ -45,13 +45,20 @@ pub fn Chip.loaded(writes: [Write]) -> Chip {
 }
 
 pub fn Chip.clock(edit self, access: Access) {
-  if @has_stopped() { return }
   position = @night.size
   @night.push(access)
+  if @has_stopped() { return }
   if @fired_at is none { @act_on(access) }
 
   has_ended = @fired_at is not none and @field(0x008, 0, 0) == 1
   if @fired_at == position or has_ended or not @is_skipped(access) { @recorded.push(position) }
+}
+
+pub fn Chip.rearm(edit self) {
+  @fired_at = none
+  @go_to(0)
+  positions = List.filled_by(@night.size, position => position)
+  @recorded = positions.filter(position => not @is_skipped(@night[position]))
 }
 
 fn Chip.act_on(edit self, access: Access) {

@@ -65,11 +65,16 @@ fn any_writes(edit rng: Rng) -> List<Write> {
 fn is_skip(write: Write) -> Bool { 0x100 <= write.offset <= 0x15c }
 
 // Returns whether it fired.
-fn compare(seed: u64, has_filter: Bool) -> Bool {
+fn compare(seed: u64, has_filter: Bool, rearms: Bool = false) -> Bool {
   var rng = random.new(seed)
   writes = any_writes(edit rng).filter(write => has_filter or not is_skip(write))
   var chip = Chip.loaded(writes), unit = Unit.new(Settings.from_writes(writes))
   for _ in 0..12 {
+    if rearms and rng.chance(0.4) {
+      unit.rearm()
+      chip.rearm()
+    }
+
     batch = List.filled_by(rng.below(1 << rng.below(10)), _ => {
       Access {
         kind: Kind.all[rng.below(3)],
@@ -91,6 +96,11 @@ fn compare(seed: u64, has_filter: Bool) -> Bool {
 test "a unit does what REGISTERS.md says, whatever is written to it" (seed: u64) {
   _ = compare(seed, has_filter: false)
   _ = compare(seed, has_filter: true)
+}
+
+test "a unit that's re-armed does what REGISTERS.md says, whatever is written to it" (seed: u64) {
+  _ = compare(seed, has_filter: false, rearms: true)
+  _ = compare(seed, has_filter: true, rearms: true)
 }
 
 test "most of the generated writes make a unit that fires" {
