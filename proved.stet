@@ -171,15 +171,120 @@ pub fn run_loaded(
   claim never panics
   claim terminates
 
+  var unit = Unit.new(reload([], settings))
+  feed_rest(edit unit, night, 0, sizes)
+  (unit.fired_at, unit.capture(), unit.capture_positions())
+}
+
+// What the crew can do with a unit: feed it so many more accesses, or re-arm it.
+pub type Call = feed(Size) | rearm
+
+// A night on which the crew makes any calls at all, re-arms for the last time when they've fed
+// `armed_at` accesses, and feeds the rest in batches of these sizes. Returns what `watch` does.
+pub fn watch_again(
+  request: Request,
+  night: List<Access>,
+  earlier: List<Call>,
+  armed_at: Size,
+  sizes: List<Size>,
+) -> (Int?, Capture?, Positions?) {
+  require armed_at <= night.size
+  claim never fails BadWrite(_)
+
+  // It fires where the request does in the rest of the night, and counts from the night's start.
+  claim if succeeds {
+    match request.evaluate(night[armed_at..]) {
+      some(index) => result.0 is some(trigger) and trigger == armed_at + index
+      none => result.0 is none
+    }
+  }
+
+  // So it's never an old trigger, nor one that's made up with hits from before the re-arm.
+  claim if succeeds and result.0 is some(trigger) {
+    armed_at <= trigger and request.may_end_at(night[armed_at..], trigger - armed_at)
+  }
+
+  // The capture is drawn from the whole night, just as if the unit had never fired before.
+  claim if succeeds {
+    match result.0 {
+      some(trigger) => result.1 is some(capture)
+        and result.2 is some(positions)
+        and positions.trigger == trigger
+        and capture.is_at(positions, night)
+        and positions.are_nearest(
+          night,
+          request.wanted_after(),
+          request.wants_filter_to_end(),
+          access => request.passes(access),
+        )
+        and (request.is_filtered() or capture.is_around(night, trigger, request.wanted_after()))
+      none => result.1 is none and result.2 is none
+    }
+  }
+
+  run_rearmed(compile(request), night, earlier, armed_at, sizes)
+}
+
+// Nor can re-arming crash or hang.
+pub fn run_rearmed(
+  settings: Settings,
+  night: List<Access>,
+  earlier: List<Call>,
+  armed_at: Size,
+  sizes: List<Size>,
+) -> (Int?, Capture?, Positions?) {
+  require armed_at <= night.size
+  claim never panics
+  claim terminates
+
   var unit = Unit.new(reload([], settings)), start: Size = 0
+  for call in earlier {
+    invariant unit.settings() == settings and start <= armed_at and unit.night() == night[..start]
+
+    match call {
+      :feed(size) => {
+        end = min(start + size, armed_at)
+        feed_part(edit unit, night, start, end)
+        start = end
+      }
+      :rearm => unit.rearm()
+    }
+  }
+
+  feed_part(edit unit, night, start, armed_at)
+  unit.rearm()
+  feed_rest(edit unit, night, armed_at, sizes)
+  (unit.fired_at, unit.capture(), unit.capture_positions())
+}
+
+// Feeds the night from `first` on, in batches of these sizes and then all that's left.
+fn feed_rest(edit unit: Unit, night: List<Access>, first: Size, sizes: List<Size>) {
+  proved require first <= night.size and unit.night() == night[..first]
+  claim never panics
+  claim terminates
+  claim unit.night() == night
+  claim unit.settings() == (old unit).settings() and unit.armed_at() == (old unit).armed_at()
+
+  var start = first
   for size in sizes {
-    invariant unit.settings() == settings and start <= night.size and unit.night() == night[..start]
+    invariant start <= night.size and unit.night() == night[..start]
+    invariant unit.settings() == (old unit).settings() and unit.armed_at() == (old unit).armed_at()
 
     end = min(start + size, night.size)
-    unit.feed(night[start..end])
+    feed_part(edit unit, night, start, end)
     start = end
   }
 
-  unit.feed(night[start..])
-  (unit.fired_at, unit.capture(), unit.capture_positions())
+  feed_part(edit unit, night, start, night.size)
+}
+
+// No position overflows, since the night fits in a list.
+fn feed_part(edit unit: Unit, night: List<Access>, start: Size, end: Size) {
+  proved require start <= end <= night.size and unit.night() == night[..start]
+  claim never panics
+  claim terminates
+  claim unit.night() == night[..end]
+  claim unit.settings() == (old unit).settings() and unit.armed_at() == (old unit).armed_at()
+
+  unit.feed(night[start..end])
 }

@@ -23,6 +23,13 @@ test "the law on the capture covers a filter that leaves gaps" {
   expect watch(request, night, [1, 0, 2]).2 == Positions { before: [0], trigger: 2, after: [4] }
 }
 
+test "the law on re-arming covers a unit that fires, stops, and fires again" {
+  request = Request.new(Step.on(Pattern.reads().at(7))).keep_after(0)
+  night = [7, 7, 1, 7, 2, 7, 3].map(address => read_at(u32(address)))
+  expect watch_again(request, night, [:feed(1), :rearm, :feed(2)], 4, [1, 0]).2
+    == Positions { before: [0, 1, 2, 3, 4], trigger: 5, after: [] }
+}
+
 test "the law on blame covers a request that's stuck" {
   request = Request.new(Step.on(Pattern.reads().at(7)))
   expect step_to_blame(request) is none

@@ -87,12 +87,20 @@ pub type Unit {
 
   // Every access that it has been fed.
   fed: ProofOnly<List<Access>> = proof_only([]),
+
+  // How many of those it had been fed when it was last armed.
+  fed_before: ProofOnly<Int> = proof_only(0),
 }
-  // It's where the unit's definition would be, after all of those in one batch.
+  // It's where the unit's definition would be, after the rest of them in one batch.
+  claim 0 <= @fed_before <= @fed.size
   claim @kept_after == @scanner.settings.kept_after()
-  claim @fired_at == @scanner.settings.fires_from(Position {}, @fed, 0)
+  claim are_apart(
+    @fired_at,
+    @scanner.settings.fires_from(Position {}, @fed[@fed_before..], 0),
+    @fed_before,
+  )
   claim if @fired_at is none {
-    @scanner.settings.position_after(Position {}, @fed) == @position
+    @scanner.settings.position_after(Position {}, @fed[@fed_before..]) == @position
   }
 
   // With no filter, the buffer has the last of them that came before it stopped.
@@ -106,14 +114,29 @@ pub type Unit {
       and @buffer.accesses.size <= buffer_size
   }
 
+  // The history has the last of them that pass, right up to now.
+  claim (@history is none) == (@fired_at is none)
+  claim if @history is some(history) {
+    if @has_filter {
+      history.has_passing(@fed, none, @scanner.settings)
+        and history.watched == @fed.size
+        and history.accesses.size <= buffer_size
+    } else {
+      history.has_last_of(@fed, none, @kept_after)
+    }
+  }
+
 pub spec fn Unit.settings(self) -> Settings { @scanner.settings }
 
 // The batches that it has been fed, joined together.
 pub spec fn Unit.night(self) -> [Access] { @fed }
 
+// The position of the first access that it's fed after it was last armed.
+pub spec fn Unit.armed_at(self) -> Int { @fed_before }
+
 // Returns a unit that's armed, with an empty buffer.
 pub fn Unit.new(settings: Settings) -> Unit {
-  claim result.settings() == settings and result.night() == []
+  claim result.settings() == settings and result.night() == [] and result.armed_at() == 0
 
   Unit {
     scanner: Scanner(settings),
@@ -125,14 +148,17 @@ pub fn Unit.new(settings: Settings) -> Unit {
 // A unit fires once each time that it's armed, and its capture doesn't change after it has stopped.
 pub fn Unit.feed(edit self, activity: [Access]) {
   claim @settings() == (old self).settings() and @night() == (old self).night() + activity
+  claim @armed_at() == (old self).armed_at()
 
-  proof carries_on(@scanner.settings, @fed, activity)
+  proof carries_on(@scanner.settings, @fed[@fed_before..], activity)
+  prove (@fed + activity)[@fed_before..] == @fed[@fed_before..] + activity
   @fed = proof_only(@fed + activity)
   if @fired_at is none and @scanner.run(edit @position, activity) is some(index) {
     @fired_at = @buffer.watched + index
     @history = @buffer
   }
 
+  prove if @fired_at is some(trigger) { 0 <= trigger < @fed.size }
   if @has_filter {
     @buffer.record_passing(activity, @fired_at, @scanner, @fed)
     if edit @history is some(history) { history.record_passing(activity, none, @scanner, @fed) }
@@ -145,9 +171,14 @@ pub fn Unit.feed(edit self, activity: [Access]) {
 // Forgets any trigger and capture, and starts the request over with the next access that's fed.
 // Positions go on through the night, and the next capture can reach back past this call.
 pub fn Unit.rearm(edit self) {
+  claim @settings() == (old self).settings() and @night() == (old self).night()
+  claim @armed_at() == @night().size
+  claim @fired_at is none and not @has_stopped()
+
   if @history.take() is some(history) { @buffer = history }
   @position = Position {}
   @fired_at = none
+  @fed_before = proof_only(@buffer.watched)
 }
 
 // Whether it has fired, and recorded all that it was asked to keep after that.
