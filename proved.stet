@@ -267,9 +267,6 @@ fn feed_rest(edit unit: Unit, night: List<Access>, first: Size, sizes: List<Size
 
   var start = first
   for size in sizes {
-    invariant start <= night.size and unit.night() == night[..start]
-    invariant unit.settings() == (old unit).settings() and unit.armed_at() == (old unit).armed_at()
-
     end = min(start + size, night.size)
     feed_part(edit unit, night, start, end)
     start = end

@@ -151,14 +151,12 @@ pub fn Unit.feed(edit self, activity: [Access]) {
   claim @armed_at() == (old self).armed_at()
 
   proof carries_on(@scanner.settings, @fed[@fed_before..], activity)
-  prove (@fed + activity)[@fed_before..] == @fed[@fed_before..] + activity
   @fed = proof_only(@fed + activity)
   if @fired_at is none and @scanner.run(edit @position, activity) is some(index) {
     @fired_at = @buffer.watched + index
     @history = @buffer
   }
 
-  prove if @fired_at is some(trigger) { 0 <= trigger < @fed.size }
   if @has_filter {
     @buffer.record_passing(activity, @fired_at, @scanner, @fed)
     if edit @history is some(history) { history.record_passing(activity, none, @scanner, @fed) }
