@@ -1,6 +1,6 @@
 // Runs a night of more than 2^32 accesses through the unit as it's really built, with the vector
 // instructions that ordinary tests don't use. The fault comes at the very end. One unit records
-// everything, and another leaves out the fetches.
+// everything, and another leaves out the fetches. Both are then re-armed, and catch it again.
 
 import tracetrigger { Access, Capture, Pattern, Positions, Request, Settings, Step, Unit, compile }
 
@@ -20,10 +20,16 @@ fn quiet_batch() -> List<Access> {
 fn loaded(request: Request) -> Unit { Unit.new(Settings.from_writes(compile(request).writes())) }
 
 // The positions of the third bad reading, of the one after it, and of the last of these before it.
-fn around_fault(earlier: [Int]) -> Positions {
-  start = quiet_batches * batch_size
+fn around_fault(earlier: [Int], start: Int = quiet_batches * batch_size) -> Positions {
   before = earlier.last_items(252) + [start, start + 1]
   Positions { before, trigger: start + 2, after: [start + 3] }
+}
+
+fn caught_again(take unit: Unit, while_stopped: [Access], fault: [Access]) -> Positions? {
+  unit.feed(while_stopped)
+  unit.rearm()
+  unit.feed(fault)
+  unit.capture_positions()
 }
 
 fn main() -> u8 {
@@ -58,6 +64,19 @@ fn main() -> u8 {
   if unit.capture_positions() != around_fault(last_batch)
       or filtered.capture_positions() != around_fault(every_reading) {
     Log.line("a capture doesn't have the right positions")
+    return 1
+  }
+
+  // A quiet batch goes by while they're stopped.
+  stopped_at = quiet_batches * batch_size + fault.size
+  rearmed_at = stopped_at + batch_size
+  missed = List.filled_by(batch_size, n => stopped_at + n)
+  readings_since = List.filled_by(fault.size, n => quiet_batches * batch_size + n)
+    + [missed[10], missed[20], missed[30]]
+  if caught_again(unit, quiet, fault) != around_fault(missed, rearmed_at)
+      or caught_again(filtered, quiet, fault)
+        != around_fault(every_reading + readings_since, rearmed_at) {
+    Log.line("a re-armed unit doesn't have the right positions")
     return 1
   }
 
