@@ -1,6 +1,6 @@
 # tracetrigger
 
-Fits a request such as "capture after this happens three times" onto an invented trace unit with 8 masked comparators, 2 counters and 8 states. It returns register settings, and can run them against a controller's bus activity. A request that doesn't fit is refused, with the resource that ran out. It's never approximated. A request that could never fire is refused too. A request may also have a filter, which chooses the accesses that the buffer records.
+Fits a request such as "capture after this happens three times" onto an invented trace unit with 8 masked comparators, 2 counters and 8 states. It returns register settings, and can run them against a controller's bus activity. A request that doesn't fit is refused, with the resource that ran out. It's never approximated. A request that could never fire is refused too. A request may also have a filter, which chooses the accesses that the buffer records. A unit that fires on the wrong thing can be re-armed, and goes on watching the same night.
 
 Add the package with `stet add DIR observatory/tracetrigger`, where DIR is this folder.
 
@@ -61,8 +61,11 @@ An access *passes* the filter if it matches no `leave_out` pattern, and matches 
 | `Unit.new(settings)`, `unit.feed(batch)` | Runs the simulated unit on activity that comes in batches of any size. |
 | `unit.fired_at`, `unit.has_stopped()`, `unit.capture()` | The trigger's position from 0, whether recording has ended, and the buffer's 256 accesses as `before`, `trigger` and `after`. |
 | `unit.capture_positions()` | The position in the night of each of the capture's accesses, as `before`, `trigger` and `after`. |
+| `unit.rearm()` | Forgets any trigger and capture, and starts the request over with the next access that's fed. |
 | `request.evaluate(activity)`, `settings.evaluate(activity)` | The trigger's position, worked out directly from the request, or plainly from the registers. |
 | `request.passes(access)` | Whether the access passes the filter's patterns. |
+
+You can re-arm at any time, and as often as you like, so read the capture first. Positions go on, counting every access that the unit was ever fed. The next capture reaches back past the re-arm, and is just what it would be had the unit never fired before. So it includes accesses that were fed while the unit had stopped, though those aren't hits. It has an old trigger, or what followed one, only where that passes the filter. The number to keep is counted from the new trigger, and a filter that ended at the old one applies again.
 
 A step is *stuck* if no access at all is a hit of it without also matching one of its recounts, its resets or the request's resets. A step on `.at(a).at(b)` is stuck, and so is one that counts bad readings and recounts on every reading. If a request fits but has a stuck step, `:never_fires(step)` names the first, counting from 1.
 
@@ -79,6 +82,8 @@ With no filter, the unit takes 2 to 4 ns for each access on one core, so a ten-h
 
 With a filter it takes 4 to 8 ns, or 14 ns if accesses pass at random, so that night takes two to nine minutes. Ten hours of a servo loop with its fetches left out, 36 billion accesses, took 154 seconds, in no more memory than ten seconds of it.
 
+A unit that has stopped still follows the night, in case it's re-armed. Feeding it takes up to as long as feeding one that's watching.
+
 A request of ordinary size compiles in a few milliseconds, but time and memory grow with the square of a list's length. Listing 4,096 addresses singly takes about a second, and 32,768 take 45 seconds and 3 GB. Listing 1,000 addresses and 1,000 values takes half a minute, and that grows with the cube.
 
 ## What's proved
@@ -86,7 +91,7 @@ A request of ordinary size compiles in a few milliseconds, but time and memory g
 These hold for all inputs. proved.stet has the laws that span several calls.
 
 **The trigger**
-- If `compile` returns settings, a unit that's loaded from their writes fires on exactly the access that `request.evaluate` finds, however the activity is cut into batches. So does `settings.evaluate`.
+- If `compile` returns settings, a unit that's loaded from their writes, and isn't re-armed, fires on exactly the access that `request.evaluate` finds, however the activity is cut into batches. So does `settings.evaluate`.
 - If `compile` returns settings, there's some activity on which they fire.
 - Settings for a request with a filter fire where the same request with no filter does.
 - Each `Pattern` call matches exactly the kinds, addresses, values or bits that it names, and fails only for a backward range or bits outside its mask.
@@ -102,6 +107,10 @@ These hold for all inputs. proved.stet has the laws that span several calls.
 - After any batches, a unit has a capture only if it has fired, and then always does. That's the trigger, the first accesses after it that pass up to the number asked for, and the last before it that pass, up to 256 in all. They're in order, and none that passes is missing between them. With no filter, every access passes, and so does every one after the trigger if the filter ends there.
 - `capture_positions` gives the true position of each. `has_stopped` is true just when the capture has all that were asked for after the trigger.
 - Loading settings from their writes, feeding a night in batches and reading the capture never panics or hangs, for any night that would fit in a list.
+
+**Re-arming**
+- Whatever batches and re-arms came before, a re-armed unit fires on exactly the access that `request.evaluate` finds in what it's fed from then on, and gives that access's position in the whole night. Until then it has no trigger position or capture, and hasn't stopped.
+- All that's said above of the capture holds for the new trigger, over the whole night. Re-arming changes no settings, and never panics or hangs.
 
 **Refusals**
 - A request is refused only for the reasons below, and the refusal names the first of states, counters, comparators, buffer, a stuck step and a filter that nothing passes. That doesn't prove that no settings of the unit could do what it asks.
@@ -121,6 +130,6 @@ The search for comparators, and the code that fills in the states, tables and fi
 - That steps share comparators. Generated requests take at most one for each word, aligned block or bit test that they watch, and no more than their parts do alone. A step that comes again takes no more. These tests include requests with a stuck step. Merging two blocks, and sharing a bit's set and clear, are tried on each of the 32 bits. The search for blocks is compared with brute force on small cases.
 - That the filter shares them. Generated filters take no more with a trigger than the two do alone, whatever the order of their patterns, and none if they're on kinds or on just what a step watches.
 - That `request.evaluate` means what this page says for several steps, alternatives, resets and recounts. It's compared with a separate model on generated requests.
-- That src/datasheet.stet says what REGISTERS.md does. tests/chip.tests is a second reading of that page, and is compared with `Unit` on compiled and on arbitrary writes.
+- That src/datasheet.stet says what REGISTERS.md does. tests/chip.tests is a second reading of that page, and is compared with `Unit` on compiled and on arbitrary writes. What that page says of re-arming is only in the second reading.
 - The text of the listing and of the messages, and which kind of `BadWrite` is given.
-- The optimized build, on one night of 4.3 billion accesses, with a filter and without (test/long_night.sh). Speed and memory were measured by hand.
+- The optimized build, on one night of 4.3 billion accesses, with a filter and without, and re-armed at its end (test/long_night.sh). Speed and memory were measured by hand.
