@@ -88,7 +88,7 @@ A request of ordinary size compiles in a few milliseconds, but time and memory g
 
 ## What's proved
 
-These hold for all inputs. proved.stet has the laws that span several calls.
+These hold for all inputs, but what's said of `compile` covers only the calls that return. That its settings agree with the request is checked on every call, and a mismatch would be a panic (see "What's checked on every call"). proved.stet has the laws that span several calls.
 
 **The trigger**
 - If `compile` returns settings, a unit that's loaded from their writes, and isn't re-armed, fires on exactly the access that `request.evaluate` finds, however the activity is cut into batches. So does `settings.evaluate`.
@@ -104,7 +104,8 @@ These hold for all inputs. proved.stet has the laws that span several calls.
 - Read by the rules of REGISTERS.md, a request's writes fire where the request does, and set AFTER to what it asked for. Their SKIP bits leave out just the accesses that don't pass its filter, and they set ENDS just when it has a filter that's to end at the trigger. src/datasheet.stet restates those rules for the proof.
 
 **The capture**
-- After any batches, a unit has a capture only if it has fired, and then always does. That's the trigger, the first accesses after it that pass up to the number asked for, and the last before it that pass, up to 256 in all. They're in order, and none that passes is missing between them. With no filter, every access passes, and so does every one after the trigger if the filter ends there.
+- However the night is cut into batches, a unit has a capture just when it has fired since it was last armed.
+- The capture has the trigger, and the accesses nearest to it that pass the filter. Those after it are kept up to the number asked for, and those before it fill the rest of the 256 places. They're in order, and none that passes is missing between them. With no filter, every access passes, and so does every one after the trigger if the filter ends there.
 - `capture_positions` gives the true position of each. `has_stopped` is true just when the capture has all that were asked for after the trigger.
 - Loading settings from their writes, feeding a night in batches and reading the capture never panics or hangs, for any night that would fit in a list.
 
@@ -122,13 +123,13 @@ These hold for all inputs. proved.stet has the laws that span several calls.
 
 ## What's checked on every call
 
-The search for comparators, and the code that fills in the states, tables and filter registers, aren't proved. `compile` checks their answer, and it's proved that settings which pass that check agree with the request. Settings that failed would be a panic, so what's proved of `compile` is about the calls that return.
+The search for comparators, and the code that fills in the states, tables and filter registers, aren't proved. `compile` checks their answer, and it's proved that settings which pass that check agree with the request. Settings that failed would be a panic.
 
 ## What's only tested
 
 - That `compile` never panics or hangs, on generated requests.
-- That steps share comparators. Generated requests take at most one for each word, aligned block or bit test that they watch, and no more than their parts do alone. A step that comes again takes no more. These tests include requests with a stuck step. Merging two blocks, and sharing a bit's set and clear, are tried on each of the 32 bits. The search for blocks is compared with brute force on small cases.
-- That the filter shares them. Generated filters take no more with a trigger than the two do alone, whatever the order of their patterns, and none if they're on kinds or on just what a step watches.
+- That steps share comparators. Generated requests take at most one for each word, aligned block or bit test that they watch, and no more than their parts do alone. A step that comes again takes no more. These tests include requests with a stuck step. Merging two blocks, and sharing a bit's set and clear, are tried on each of the 32 bits. The search for blocks is compared with brute force on small cases. No test shows that different steps always share a list of addresses or a range of several blocks, and sometimes they don't (bug 1 in REVIEWS.md).
+- That the filter shares them. Generated filters take no more with a trigger than the two do alone, whatever the order of their patterns, and none if they're on kinds, or on just the hits of a step that has no recount or reset. If the step has one, the filter may take more (bug 2 in REVIEWS.md).
 - That `request.evaluate` means what this page says for several steps, alternatives, resets and recounts. It's compared with a separate model on generated requests.
 - That src/datasheet.stet says what REGISTERS.md does. tests/chip.tests is a second reading of that page, and is compared with `Unit` on compiled and on arbitrary writes. What that page says of re-arming is only in the second reading.
 - The text of the listing and of the messages, and which kind of `BadWrite` is given.
