@@ -1,9 +1,7 @@
 # Notes
 
 ## Open questions
-- After a re-arm, should a capture show the buffer just as the old trigger left it? "What it holds stays until newer accesses push it out" clashes with rule 6 in two places. The ticket on re-arming doesn't name that rule, so the rule is kept in both:
-  - Accesses that were fed while the unit had stopped would be missing from the middle of the next capture. So those that pass the filter count as newer accesses, and the next capture has them.
-  - The old trigger, and what followed it once the filter had ended, may not pass the filter. Those that don't pass are left out of the next capture, and take no room in it.
+None.
 
 ## Rules that must always hold
 1. The trigger fires on exactly the access that my request describes: never earlier, never later, and never on a night when it didn't happen.
@@ -33,7 +31,7 @@
 - The access that finishes one step is never also a hit of the next.
 - A unit fires once each time that it's armed. The crew may re-arm it at any time, as often as they like. The request then starts over with the next access that's fed, at its first step and with no hits.
 - Until a re-armed unit fires again, it has no trigger position and no capture, and hasn't stopped.
-- Re-arming doesn't empty the buffer, so a capture reaches back past it.
+- Re-arming doesn't empty the buffer, so a capture reaches back past it, and rule 6 stands. Accesses that were fed while the unit had stopped are in the next capture if they pass the filter. An old trigger, or what followed it, is left out if it doesn't.
 - After a re-arm, the number to keep is counted from the new trigger. A filter that ended at the old trigger applies again, and ends at the new one.
 - A capture's positions come from a call of their own, and aren't fields of `Capture`.
 - If the night ends before the unit stops, the capture has what was recorded so far.
