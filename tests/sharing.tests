@@ -2,8 +2,9 @@
 // refused. These are requests that plainly fit, so they have to be placed.
 
 import random { Rng }
-import tracetrigger { Pattern, Request, Settings, Step, compile }
+import tracetrigger { Access, Pattern, Request, Settings, Step, compile }
 import /src/compiler { place }
+import ./mount { fed, read_of, write_to }
 
 // Something that one comparator can watch.
 type Thing = addresses(u32, u32) | values(u32, u32) | bits(u32, u32)
@@ -245,4 +246,46 @@ test "a filter on kinds, or on just what a step watches, takes no comparator" (s
   ] {
     expect comparators_needed(request) == comparators_needed(trigger)
   }
+}
+
+// The same register of several boards.
+fn spaced(accesses: Pattern, first: u32, stride: u32, count: Int) -> List<Pattern> {
+  List.filled_by(count, n => accesses.at(first + stride * u32(n)))
+}
+
+fn setup_writes() -> Pattern { Pattern.writes().in_range(0x4000_000c, 0x4000_0033) }
+
+fn board_reads_then_block_reads() -> List<Step> {
+  [
+    on_any(spaced(Pattern.reads(), 0x4000_000c, 0x40, 8)).times(3),
+    Step.on(Pattern.reads().in_range(0x4000_0030, 0x4000_0047)).times(3),
+  ]
+}
+
+fn interrupted_night() -> List<Access> {
+  List.filled(3, read_of(0x4000_000c))
+    + [read_of(0x4000_0030), read_of(0x4000_0030), write_to(0x4000_0033)]
+    + [read_of(0x4000_0047), read_of(0x4000_0047), write_to(0x4000_0034), read_of(0x4000_0047)]
+}
+
+test "two steps that recount on one range share it" {
+  steps = board_reads_then_block_reads().map(step => step.recount_on(setup_writes()))
+  settings = compile(sequence(steps, []))
+  expect comparators_in(settings) <= 7
+  expect fed(settings, interrupted_night()).fired_at == 9
+}
+
+test "two steps that reset on one range share it, wherever the reset is written" {
+  steps = board_reads_then_block_reads()
+  settings = compile(
+    each(
+      sequence(steps, [setup_writes()]),
+      sequence(steps.map(step => step.reset_on(setup_writes())), []),
+    )
+  )
+
+  night = interrupted_night()
+  expect comparators_in(settings) <= 7
+  expect fed(settings, night).fired_at is none
+  expect fed(settings, night.filter(access => access != write_to(0x4000_0033))).fired_at == 5
 }
