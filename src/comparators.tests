@@ -1,3 +1,4 @@
+import random { Rng }
 import ./letters { letter, on }
 import ./request { Step }
 
@@ -51,4 +52,89 @@ test "an alternative with a test of its own doesn't break up a list" {
   var step = Step.on(letter(0x10).with_bits(1, mask: 1)).or_on(letter(0))
   for address in u8(1)..16 { step = step.or_on(letter(4 * address)) }
   expect needed(step.or_on(letter(0x11).with_bits(1, mask: 1))) == 3
+}
+
+// Draws lists of patterns on 64 neighboring registers, so that they cut into each other.
+type Dice { rng: Rng, base: u32 }
+
+fn Dice.new(seed: u64) -> Dice {
+  var rng = random.new(seed)
+  base = u32.wrap(rng.next()) & ~u32(0xff)
+  Dice { rng, base }
+}
+
+fn Dice.accesses(edit self) -> Pattern {
+  [Pattern.writes(), Pattern.writes(), Pattern.reads(), Pattern.accesses()][@rng.below(4)]
+}
+
+// These merge into one mask, unless they're pooled with a range that has some of them.
+fn Dice.spaced(edit self) -> List<Pattern> {
+  (accesses, count) = (@accesses(), 4 << @rng.below(3))
+  first = @base + 4 * u32(@rng.below(64 / count))
+  List.filled_by(count, n => accesses.at(first + u32(256 / count * n)))
+}
+
+// Its ends are on multiples of the grain, so a coarse one takes few comparators.
+fn Dice.range(edit self, grain: u32) -> Pattern {
+  (a, b) = (u32(@rng.below(256 / grain)), u32(@rng.below(256 / grain)))
+  @accesses().in_range(@base + grain * min(a, b), @base + grain * max(a, b) + (grain - 1))
+}
+
+fn Dice.list(edit self) -> List<Pattern> {
+  match @rng.below(5) {
+    0 | 1 => @spaced()
+    2 | 3 => [@range(4)]
+    else => [@range(16).with_value_in(1, 14), @range(16).with_bits(4, mask: 6)]
+  }
+}
+
+fn step_of(hits: [Pattern], recounts: [Pattern] = [], resets: [Pattern] = []) -> Step {
+  var step = Step.on(hits[0])
+  for pattern in hits[1..] { step = step.or_on(pattern) }
+  for pattern in recounts { step = step.recount_on(pattern) }
+  for pattern in resets { step = step.reset_on(pattern) }
+  step
+}
+
+fn trigger_of(steps: [Step], resets: [Pattern]) -> Request {
+  var request = Request(steps[0])
+  for step in steps[1..] { request = request.then(step) }
+  for pattern in resets { request = request.reset_on(pattern) }
+  request
+}
+
+fn filtered(take request: Request, record_only: [Pattern], leave_out: [Pattern]) -> Request {
+  for pattern in record_only { request = request.record_only(pattern) }
+  for pattern in leave_out { request = request.leave_out(pattern) }
+  request
+}
+
+// One of the lists, forward or backward, or else no pattern.
+fn Dice.perhaps(edit self, lists: [List<Pattern>]) -> List<Pattern> {
+  list = lists[@rng.below(lists.size)]
+  match @rng.below(4) {
+    0 => list
+    1 => list.reversed()
+    else => []
+  }
+}
+
+// Each list but the last is a step's hits, and any of them may come again anywhere.
+fn Dice.trigger(edit self, lists: [List<Pattern>]) -> Request {
+  steps = lists[..lists.size - 1].map(hits => step_of(hits, @perhaps(lists), @perhaps(lists)))
+  trigger_of(steps, @perhaps(lists))
+}
+
+fn Dice.lists(edit self) -> List<List<Pattern>> { List.filled_by(2 + @rng.below(3), _ => @list()) }
+
+test "a request takes no more than its different lists of patterns do alone" (seed: u64) {
+  var dice = Dice(seed)
+  for _ in 0..10 {
+    lists = dice.lists()
+    trigger = dice.trigger(lists)
+    alone = lists.sum(list => needed(step_of(list)))
+    expect comparators_for(trigger).size <= alone
+    expect comparators_for(filtered(trigger, dice.perhaps(lists), dice.perhaps(lists))).size
+      <= alone
+  }
 }
