@@ -41,9 +41,21 @@ fn filter_causes(filter: Filter) -> List<Cause> {
     + filter.leave_out.map(pattern => Cause { step: none, owner: none, action: :reset, pattern })
 }
 
+// A part that does best pooled may lose comparators that it had in common with another part. So
+// this also tries the lists side by side, where one that comes again gets the same comparators.
+fn fewest_comparators(causes: [Cause], lines: Lines) -> Set<Comparator> {
+  fewest = pooled_or_divided(causes, lines)
+  lists = causes.group_by(cause => (cause.step is none, cause.owner, cause.action)).values()
+  if lists.size == 1 { return fewest }
+
+  var apart = Set<Comparator>()
+  for list in lists { apart.add_all(pooled_or_divided(list, lines)) }
+  if apart.size < fewest.size { apart } else { fewest }
+}
+
 // Pooling can cost more than it saves. A list of registers merges into one mask, but not once
 // another part's address has cut a hole in it. So this also tries the parts side by side.
-fn fewest_comparators(causes: [Cause], lines: Lines) -> Set<Comparator> {
+fn pooled_or_divided(causes: [Cause], lines: Lines) -> Set<Comparator> {
   pooled = pooled_comparators(causes, lines)
   parts = parts_of(causes, lines)
   if parts.size == 1 { return pooled }
@@ -51,7 +63,7 @@ fn fewest_comparators(causes: [Cause], lines: Lines) -> Set<Comparator> {
   var apart = Set<Comparator>()
 
   // allow(may-not-terminate): each of the four ways to divide can only be used once.
-  for part in parts { apart.add_all(fewest_comparators(part, lines)) }
+  for part in parts { apart.add_all(pooled_or_divided(part, lines)) }
   if apart.size < pooled.size { apart } else { pooled }
 }
 
