@@ -289,3 +289,20 @@ test "two steps that reset on one range share it, wherever the reset is written"
   expect fed(settings, night).fired_at is none
   expect fed(settings, night.filter(access => access != write_to(0x4000_0033))).fired_at == 5
 }
+
+test "two steps that take five and three with the request's reset fit together" {
+  reading = Pattern.reads().with_value_in(1, 14)
+  request = Request.new(on_any(spaced(reading, 0x4000_0014, 0x40, 4)))
+    .then(Step.on(Pattern.writes().in_range(0x4000_0044, 0x4000_0073)))
+    .reset_on(Pattern.writes().in_range(0x4000_0040, 0x4000_005f))
+  night = [
+    read_of(0x4000_0054, 15),
+    write_to(0x4000_0060),
+    read_of(0x4000_0054, 14),
+    write_to(0x4000_005f),
+    write_to(0x4000_0060),
+    read_of(0x4000_00d4, 1),
+    write_to(0x4000_0073),
+  ]
+  expect fed(compile(request), night).fired_at == 6
+}
