@@ -138,3 +138,26 @@ test "a request takes no more than its different lists of patterns do alone" (se
       <= alone
   }
 }
+
+// A coarse reset often hides a ragged edge of one step, which then has to be pooled with it, while
+// a list of registers does best alone.
+test "a trigger takes no more than its steps do apart, each with the request's resets" (seed: u64) {
+  var dice = Dice(seed)
+  for _ in 0..5 {
+    resets = if dice.rng.chance(0.8) { [dice.range(64)] } else { dice.list() }
+    var steps: List<Step> = [step_of(dice.spaced()), step_of([dice.range(1)])]
+    for _ in 0..dice.rng.below(3) {
+      lists = dice.lists()
+      steps.push(step_of(dice.list(), dice.perhaps(lists), dice.perhaps(lists)))
+    }
+
+    trigger = trigger_of(steps, resets)
+    apart = steps.sum(step => comparators_for(trigger_of([step], resets)).size)
+    expect comparators_for(trigger).size <= apart
+
+    // A filter doesn't undo that.
+    recorded = dice.list()
+    expect comparators_for(filtered(trigger, recorded, [])).size
+      <= comparators_for(trigger).size + needed(step_of(recorded))
+  }
+}
