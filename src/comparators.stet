@@ -41,16 +41,36 @@ fn filter_causes(filter: Filter) -> List<Cause> {
     + filter.leave_out.map(pattern => Cause { step: none, owner: none, action: :reset, pattern })
 }
 
-// A part that does best pooled may lose comparators that it had in common with another part. So
-// this also tries the lists side by side, where one that comes again gets the same comparators.
+// No one way of dividing a request is best. A step that pools its lists may lose comparators that
+// it had in common with another, and one that's parted from the request's resets needs the edges
+// that those hide. So this also tries the lists side by side, and the steps, each just as it would
+// be placed alone. A request then never takes more than they add up to.
 fn fewest_comparators(causes: [Cause], lines: Lines) -> Set<Comparator> {
-  fewest = pooled_or_divided(causes, lines)
-  lists = causes.group_by(cause => (cause.step is none, cause.owner, cause.action)).values()
-  if lists.size == 1 { return fewest }
+  var fewest = pooled_or_divided(causes, lines)
+  lists = lists_of(causes)
+  if lists.size <= 1 { return fewest }
 
-  var apart = Set<Comparator>()
-  for list in lists { apart.add_all(pooled_or_divided(list, lines)) }
-  if apart.size < fewest.size { apart } else { fewest }
+  for parts in [lists, stages_of(causes)] {
+    if parts.size == 1 { continue }
+    var apart = Set<Comparator>()
+
+    // allow(may-not-terminate): each part has fewer causes than the whole.
+    for part in parts { apart.add_all(fewest_comparators(part, lines)) }
+    if apart.size < fewest.size { fewest = apart }
+  }
+
+  fewest
+}
+
+fn lists_of(causes: [Cause]) -> List<List<Cause>> {
+  causes.group_by(cause => (cause.step is none, cause.owner, cause.action)).values()
+}
+
+// Divides a request into its trigger and its filter, and a trigger into its steps, each with the
+// request's resets.
+fn stages_of(causes: [Cause]) -> List<List<Cause>> {
+  halves = causes.group_by(cause => cause.step is none)
+  if halves.size > 1 { halves.values() } else { causes.group_by(cause => cause.step).values() }
 }
 
 // Pooling can cost more than it saves. A list of registers merges into one mask, but not once
