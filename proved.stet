@@ -133,6 +133,16 @@ pub fn writes_for(request: Request) -> List<Write> {
   writes
 }
 
+// A unit that's given only a shorter start of the writes loads them, and never fires.
+pub fn load_cut_short(settings: Settings, count: Size) -> Settings {
+  require count < settings.writes().size
+  claim succeeds and every activity: List<Access> {
+    result.evaluate(activity) is none and fires_on(settings.writes()[..count], activity) is none
+  }
+
+  Settings.from_writes(settings.writes()[..count])
+}
+
 // The crew's whole night: they compile a request, load a unit from its writes, and feed it batches
 // of these sizes and then the rest. Returns where it fired, what it captured, and its positions.
 pub fn watch(
