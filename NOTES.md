@@ -17,6 +17,7 @@ None.
 11. I'm given that access's position in the whole night, however often I've re-armed.
 12. My request never takes more comparators than its different lists of patterns do, each alone as the hits of one step. The lists are each step's hits, recounts and resets, the request's resets, "record only" and "leave out".
 13. My trigger never takes more comparators than its steps do, each alone with the request's resets.
+14. If my request's writes are cut short, the unit never fires.
 
 ## Other rules
 - A reset is a bus access that the crew names. For the controller's reset line, they can name the fetch of its reset vector.

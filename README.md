@@ -65,6 +65,8 @@ An access *passes* the filter if it matches no `leave_out` pattern, and matches 
 | `request.evaluate(activity)`, `settings.evaluate(activity)` | The trigger's position, worked out directly from the request, or plainly from the registers. |
 | `request.passes(access)` | Whether the access passes the filter's patterns. |
 
+Make the writes in the order that they're given. They begin with CLEAR and end with STATE[0], and a unit that's loaded with only a shorter start of them never fires. A short list can't be told from a whole one, so `from_writes` accepts it without a word, and the night then looks quiet.
+
 You can re-arm at any time, and as often as you like, so read the capture first. Positions go on, counting every access that the unit was ever fed. The next capture reaches back past the re-arm, and is just what it would be had the unit never fired before. So it includes accesses that were fed while the unit had stopped, though those aren't hits. It has an old trigger, or what followed one, only where that passes the filter. The number to keep is counted from the new trigger, and a filter that ended at the old one applies again.
 
 A step is *stuck* if no access at all is a hit of it without also matching one of its recounts, its resets or the request's resets. A step on `.at(a).at(b)` is stuck, and so is one that counts bad readings and recounts on every reading. If a request fits but has a stuck step, `:never_fires(step)` names the first, counting from 1.
@@ -101,6 +103,7 @@ These hold for all inputs, but what's said of `compile` covers only the calls th
 
 **The registers**
 - The writes read back as the same settings, whatever valid writes came before them. `from_writes` accepts just the registers and bits that REGISTERS.md lists.
+- Any shorter start of the writes loads, and its settings fire on no activity.
 - Read by the rules of REGISTERS.md, a request's writes fire where the request does, and set AFTER to what it asked for. Their SKIP bits leave out just the accesses that don't pass its filter, and they set ENDS just when it has a filter that's to end at the trigger. src/datasheet.stet restates those rules for the proof.
 
 **The capture**

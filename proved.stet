@@ -2,7 +2,7 @@
 
 import ./src/request { ends_on_first_match, ends_on_last_repeat }
 import ./src/datasheet { fires_on, has_ends, held, is_listed, is_skipped, records_after }
-import ./src/settings { clear_forgets, filters_as_listed, fires_as_listed }
+import ./src/settings { clear_forgets, filters_as_listed, fires_as_listed, waits_for_first_state }
 import ./src/stuck { fires_unless_stuck, stuck_never_fires }
 import ./tracetrigger {
   Access, BadWrite, Capture, Pattern, Positions, Request, Settings, Step, Unit, Write, compile,
@@ -140,7 +140,16 @@ pub fn load_cut_short(settings: Settings, count: Size) -> Settings {
     result.evaluate(activity) is none and fires_on(settings.writes()[..count], activity) is none
   }
 
-  Settings.from_writes(settings.writes()[..count])
+  writes = settings.writes()
+  loaded = Settings.from_writes(writes[..count])
+  prove every activity: List<Access> {
+    loaded.evaluate(activity) is none and fires_on(writes[..count], activity) is none
+  } by {
+    waits_for_first_state(writes[..count], activity, 0)
+    fires_as_listed(loaded, writes[..count], activity)
+  }
+
+  loaded
 }
 
 // The crew's whole night: they compile a request, load a unit from its writes, and feed it batches

@@ -14,6 +14,7 @@ test "each law covers a request that fits and fires" {
   expect filtered_trigger(request.leave_out(Pattern.reads().at(7)), night) == 2
   expect settings_for(request).evaluate(night) == 2
   expect reload(writes_for(request.keep_after(9)), compile(request)) == compile(request)
+  expect load_cut_short(compile(request), writes_for(request).size - 1).evaluate(night) is none
   expect watch(request, night, [1, 0, 2]) == (some(2), some(capture), some(positions))
 }
 

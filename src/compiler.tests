@@ -14,11 +14,11 @@ test "capture after this happens three times" {
     0x000  0x00000001  CLEAR
     0x004  0x00000080  AFTER
     0x010  0x00000002  COUNTER[0]
-    0x020  0x00001200  STATE[0]
     0x040  0x00000001  SOURCE[0]
     0x060  0xffffffff  MASK[0]
     0x080  0x00000061  VALUE[0]
     0x240  0x00000004  ACTION[0][write][0]
+    0x020  0x00001200  STATE[0]
 
     """
 }

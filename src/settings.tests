@@ -63,7 +63,6 @@ test "the listing names each register that's written" {
   expect set_by_hand().listing() == """
     0x000  0x00000001  CLEAR
     0x014  0x00000002  COUNTER[1]
-    0x020  0x00000005  STATE[0]
     0x034  0x00001350  STATE[5]
     0x040  0x00000001  SOURCE[0]
     0x044  0x00000001  SOURCE[1]
@@ -80,6 +79,7 @@ test "the listing names each register that's written" {
     0x240  0x00000004  ACTION[0][write][0]
     0x600  0x00000210  ACTION[5][write][0]
     0x620  0x00000003  ACTION[5][write][8]
+    0x020  0x00000005  STATE[0]
 
     """
 }

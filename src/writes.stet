@@ -46,19 +46,28 @@ pub spec fn Settings.is_held_after(self, writes: [Write]) -> Bool {
   every index in 0..register_count { @registers[index] == held(writes, 4 * index) }
 }
 
-// The first write clears the unit, so nothing is left over from the night before.
+// The first write clears the unit, so nothing is left over from the night before. STATE[0] is
+// written last. Until then state 0 doesn't fire and leads only to itself, so writes that are cut
+// short never fire.
 pub fn Settings.writes(self) -> List<Write> {
   claim result.first() == (Write { offset: 0x000, value: 1 })
   claim every write in result { is_listed(write) }
   claim @is_held_after(result)
+  claim every write in result[..result.size - 1] { write.offset != 0x020 }
 
   var writes: List<Write> = [Write { offset: clear_register * 4, value: 1 }]
   for index, value in @registers {
     invariant every other in 0..register_count {
-      held(writes, 4 * other) == if other < index { @registers[other] } else { 0 }
+      held(writes, 4 * other)
+        == if other < index and other != state_bank { @registers[other] } else { 0 }
     }
 
-    if value != 0 { writes.push(Write { offset: u32(index * 4), value }) }
+    if value != 0 and index != state_bank { writes.push(Write { offset: u32(index * 4), value }) }
+  }
+
+  first_state = @registers[state_bank]
+  if first_state != 0 {
+    writes.push(Write { offset: state_bank * 4, value: first_state })
   }
 
   writes

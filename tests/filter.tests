@@ -123,12 +123,12 @@ test "the listing names the filter's registers" {
     0x000  0x00000001  CLEAR
     0x004  0x00000001  AFTER
     0x008  0x00000001  FILTER
-    0x020  0x00001000  STATE[0]
     0x040  0x00000001  SOURCE[0]
     0x060  0xffffffff  MASK[0]
     0x080  0x40000000  VALUE[0]
     0x140  0x00000003  SKIP[fetch][0]
     0x240  0x00000004  ACTION[0][write][0]
+    0x020  0x00001000  STATE[0]
 
     """
 }

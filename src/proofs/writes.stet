@@ -10,6 +10,23 @@ pub proof fn clear_forgets(earlier: [Write], writes: [Write], offset: Int) {
   if writes.size > 1 { clear_forgets(earlier, writes[..writes.size - 1], offset) }
 }
 
+// Until STATE[0] is written, every action leaves the unit in state 0.
+pub proof fn waits_for_first_state(writes: [Write], activity: [Access], index: Int) {
+  require every write in writes { write.offset != 0x020 }
+  decreases activity.size - index
+  claim fires_on_rest(writes, 0, 0, activity, index) is none
+
+  unwritten_is_zero(writes, 0x020)
+  if 0 <= index < activity.size { waits_for_first_state(writes, activity, index + 1) }
+}
+
+proof fn unwritten_is_zero(writes: [Write], offset: Int) {
+  require every write in writes { write.offset != offset }
+  claim held(writes, offset) == 0
+
+  if writes.size > 0 { unwritten_is_zero(writes[..writes.size - 1], offset) }
+}
+
 pub proof fn fires_as_listed(settings: Settings, writes: [Write], activity: [Access]) {
   require settings.is_held_after(writes)
   claim settings.evaluate(activity) == fires_on(writes, activity)
