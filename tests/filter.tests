@@ -2,12 +2,8 @@
 
 import tracetrigger { Access, Pattern, Positions, Refusal, Request, Settings, Step, Unit, compile }
 import ./mount {
-  command, fed, fetch, from_to, on_command, one_after_command, read_of, servo_night, status,
-  three_bad_readings, torque, write_to,
-}
-
-fn comparators_in(settings: Settings) -> Int {
-  settings.writes().count(write => 0x040 <= write.offset < 0x060)
+  command, comparators_in, fed, fetch, from_to, on_command, one_after_command, read_of, servo_night,
+  status, three_bad_readings, torque, write_to,
 }
 
 test "without its fetches, the buffer holds 128 ticks of a servo loop" {

@@ -19,6 +19,11 @@ pub fn from_to(first: Int, last: Int) -> List<Int> {
   List.filled_by(last - first + 1, n => first + n)
 }
 
+// A register is only written if it isn't zero, so these are the comparators that are switched on.
+pub fn comparators_in(settings: Settings) -> Int {
+  settings.writes().count(write => 0x040 <= write.offset < 0x060)
+}
+
 pub fn fed(settings: Settings, night: [Access]) -> Unit {
   var unit = Unit.new(Settings.from_writes(settings.writes()))
   unit.feed(night)

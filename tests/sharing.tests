@@ -4,7 +4,7 @@
 import random { Rng }
 import tracetrigger { Access, Pattern, Request, Settings, Step, compile }
 import /src/compiler { place }
-import ./mount { fed, read_of, write_to }
+import ./mount { comparators_in, fed, read_of, write_to }
 
 // Something that one comparator can watch.
 type Thing = addresses(u32, u32) | values(u32, u32) | bits(u32, u32)
@@ -57,11 +57,6 @@ fn sequence(steps: [Step], resets: [Pattern]) -> Request {
   for step in steps[1..] { request = request.then(step) }
   for reset in resets { request = request.reset_on(reset) }
   request
-}
-
-// A register is only written if it isn't zero, so these are the comparators that are switched on.
-fn comparators_in(settings: Settings) -> Int {
-  settings.writes().count(write => 0x040 <= write.offset < 0x060)
 }
 
 test "eight steps take one comparator at most for each thing that they watch" (seed: u64) {

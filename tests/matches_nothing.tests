@@ -1,0 +1,49 @@
+// Patterns that no access matches. They keep their meaning, and take no comparator.
+
+import tracetrigger { Pattern, Positions, Request, Step, compile }
+import ./mount { command, comparators_in, fed, on_command, write_to }
+
+fn ragged_writes() -> Pattern { Pattern.writes().in_range(0x2000_0554, 0x2000_aaa7) }
+
+fn stray() -> Pattern { ragged_writes().with_value(1).with_value(2) }
+
+// A write of a command, with the pattern in each place where it changes nothing if it never
+// matches.
+fn commands_with(pattern: Pattern) -> List<Request> {
+  [
+    Request.new(on_command().or_on(pattern)),
+    Request.new(on_command().recount_on(pattern)),
+    Request.new(on_command().reset_on(pattern)),
+    Request.new(on_command()).reset_on(pattern),
+    Request.new(on_command()).leave_out(pattern),
+  ]
+}
+
+test "a pattern that matches nothing takes no comparator, wherever it is" {
+  settings = compile(each(commands_with(stray())))
+  expect comparators_in(settings) == 1
+  expect fed(settings, [write_to(0x2000_0554, 1), write_to(command)]).capture_positions()
+    == Positions { before: [0], trigger: 1, after: [] }
+}
+
+test "a step with no other hit never fires, and a filter with no other records nothing" {
+  request = Request.new(on_command())
+  expect compile(request.then(Step.on(stray()))) fails :never_fires(2)
+  expect compile(request.record_only(stray())) fails :records_nothing
+}
+
+// Its 31 tests can come out in millions of ways.
+fn without_neighboring_bits(take pattern: Pattern) -> Pattern {
+  for bit in 0..31 {
+    pattern = pattern.without_bits(u32(3) << bit, mask: u32(3) << bit)
+  }
+
+  pattern
+}
+
+test "a pattern that matches something still takes its comparators" {
+  expect compile(Request.new(Step.on(ragged_writes()))) fails :comparators(12)
+  expect compile(
+    Request.new(Step.on(without_neighboring_bits(Pattern.writes())))
+  ) fails :comparators(31)
+}
