@@ -1,4 +1,5 @@
 import random { Rng }
+import ./drawn { Cells }
 import ./letters { letter, on }
 import ./request { Step }
 
@@ -160,4 +161,24 @@ test "a trigger takes no more than its steps do apart, each with the request's r
     expect comparators_for(filtered(trigger, recorded, [])).size
       <= comparators_for(trigger).size + needed(step_of(recorded))
   }
+}
+
+test "patterns that match nothing change no comparator, wherever they are" (seed: u64) {
+  var cells = Cells(seed), dice = Dice(seed)
+  accesses = cells.every_sort_of_access()
+  strays = List
+    .filled_by(20, _ => cells.pattern(2 + cells.rng.below(5)))
+    .filter(pattern => not accesses.any(access => pattern.matches(access)))
+
+  drawn = dice.lists()
+  lists = drawn[..2] + List.filled_by(5, _ => dice.perhaps(drawn))
+  var with_strays = copy lists
+  for stray in strays { with_strays[dice.rng.below(lists.size)].push(stray) }
+  expect comparators_for(request_of(with_strays)) == comparators_for(request_of(lists))
+}
+
+// Has one of these seven lists in each sort of place.
+fn request_of(lists: [List<Pattern>]) -> Request {
+  steps = [step_of(lists[0]), step_of(lists[1], lists[2], lists[3])]
+  filtered(trigger_of(steps, lists[4]), lists[5], lists[6])
 }
