@@ -8,6 +8,9 @@ pub data Access { kind: Kind, address: u32, value: u32 }
 // The two sets of bus lines that can be compared with something.
 internal type Lines = address | data
 
+// The position of a bit in a word.
+internal type Bit = Int where 0 <= it < 32
+
 internal const all_bits: u32 = 0xffff_ffff
 
 internal fn Access.on(self, lines: Lines) -> u32 {

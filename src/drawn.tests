@@ -34,7 +34,8 @@ pub fn Cells.pattern(edit self, check_count: Int) -> Pattern {
   pattern
 }
 
-// All that a check can tell of a word is which cell its bits name, and whether it's outside all eight.
+// All that a check can tell of a word is which cell its bits name, and whether it's outside all
+// eight.
 pub fn Cells.every_sort_of_access(self) -> List<Access> {
   words = List.filled_by(8, n => @start(n)).flat_map(start => [start, start ^ 0x8000_0000])
   words.flat_map(address => {

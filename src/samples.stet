@@ -2,6 +2,7 @@
 
 part proofs/samples
 
+import ./bus { Bit }
 import ./pattern { Span }
 
 // Returns words such that any other word is in exactly the same spans as one of them.
@@ -27,8 +28,6 @@ internal fn samples(spans: [Span]) -> List<u32> {
 internal spec fn are_alike(spans: [Span], a: u32, b: u32) -> Bool {
   every span in spans { span.has(a) == span.has(b) }
 }
-
-type Bit = Int where 0 <= it < 32
 
 fn extended(prefixes: [u32], spans: [Span], bit: Bit) -> List<u32> {
   proved require if bit == 31 { prefixes.size > 0 } else { covers(prefixes, spans, bit + 1) }
