@@ -1,7 +1,7 @@
 # Notes
 
 ## Open questions
-None.
+- Should a request still fit if it only does so because of a pattern that matches nothing? Such a pattern can happen to cut the others into blocks that merge better, so that they take 8 comparators and not 9. Whatever has fitted is to go on fitting, so that placement is kept. The price is that rules 12 and 13 have to count such a list or step as it would be without the pattern.
 
 ## Rules that must always hold
 1. The trigger fires on exactly the access that my request describes: never earlier, never later, and never on a night when it didn't happen.
@@ -18,13 +18,14 @@ None.
 12. My request never takes more comparators than its different lists of patterns do, each alone as the hits of one step. The lists are each step's hits, recounts and resets, the request's resets, "record only" and "leave out".
 13. My trigger never takes more comparators than its steps do, each alone with the request's resets.
 14. If my request's writes are cut short, the unit never fires.
+15. A pattern that no access matches takes no comparator, in a step, a reset or the filter.
 
 ## Other rules
 - A reset is a bus access that the crew names. For the controller's reset line, they can name the fetch of its reset vector.
 - The access that resets isn't counted, even by the first step.
 - If several resources run out, the refusal names the first of states, counters, comparators and buffer.
 - A request that fits is still refused if a step is stuck, which means that no access at all is a hit of it without also matching one of its recounts, its resets or the request's resets. The refusal names the first stuck step, counting from 1.
-- An alternative, reset or recount that matches nothing is no reason to refuse a request.
+- A pattern that matches nothing keeps its meaning, so a step with no other hit never fires, and a filter with no other "record only" pattern records nothing. Otherwise it's no reason to refuse a request.
 - A request that would fit only if restated may be refused, so long as the refusal says what its number counts. Nine steps on one address are refused for states, though `times(9)` fits.
 - A refusal names counters only if more counters would make the counts fit. Otherwise it names states.
 - A request has a filter if it has a "record only" or a "leave out" pattern, even one that leaves out nothing. Asking for the filter to end at the trigger doesn't give it one.

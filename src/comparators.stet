@@ -8,13 +8,24 @@
 import ./action { Action }
 import ./blocks { Run, separating_blocks }
 import ./bus { Kind, Lines, all_bits }
+import ./condition { can_match }
 import ./pattern { Check, Pattern }
 import ./request { Filter, Request }
-import ./settings { Comparator }
+import ./settings { Comparator, comparator_count }
 
 // The list may be longer than the unit has room for.
 internal fn comparators_for(request: Request) -> List<Comparator> {
-  causes = causes_of(request) + filter_causes(request.filter)
+  written = causes_of(request) + filter_causes(request.filter)
+  causes = written.filter(cause => can_match(cause.pattern))
+  fewest = on_both_lines(causes)
+  if fewest.size <= comparator_count or causes.size == written.size { return fewest }
+
+  // By chance, a pattern that matches nothing can cut the others into blocks that merge better.
+  as_written = on_both_lines(written)
+  if as_written.size <= comparator_count { as_written } else { fewest }
+}
+
+fn on_both_lines(causes: [Cause]) -> List<Comparator> {
   Lines.all.flat_map(lines => fewest_comparators(causes, lines).into_list())
 }
 

@@ -8,6 +8,7 @@ part proofs/request
 
 import ./action { Action }
 import ./bus { Access }
+import ./condition { can_match }
 import ./invalid { Invalid }
 import ./pattern { Check, Pattern }
 
@@ -250,7 +251,8 @@ internal fn Request.action(self, step: Int, access: Access) -> Action {
   if any_matches(current.hits, access) { :count } else { :ignore }
 }
 
-// Every check that `action` or `passes` can make.
+// Every check that `action` or `passes` can depend on. Those of a pattern that matches nothing have
+// no comparators to limit their number, and may be too many to sample.
 internal fn Request.checks(self) -> List<Check> {
   claim every check: Check {
     if @makes(check) { result.has(check) }
@@ -260,7 +262,15 @@ internal fn Request.checks(self) -> List<Check> {
     + @steps.flat_map(step => step.hits + step.recounts + step.resets)
     + @filter.record_only
     + @filter.leave_out
-  patterns.flat_map(pattern => pattern.checks)
+  checks_in(patterns)
+}
+
+fn checks_in(patterns: [Pattern]) -> List<Check> {
+  claim every check: Check {
+    if is_in(patterns, check) { result.has(check) }
+  }
+
+  patterns.filter(pattern => can_match(pattern)).flat_map(pattern => pattern.checks)
 }
 
 fn any_matches(patterns: [Pattern], access: Access) -> Bool {
@@ -277,5 +287,7 @@ internal spec fn Request.makes(self, check: Check) -> Bool {
 }
 
 spec fn is_in(patterns: [Pattern], check: Check) -> Bool {
-  any pattern in patterns { pattern.checks.has(check) }
+  any pattern in patterns {
+    pattern.checks.has(check) and any access: Access { pattern.matches(access) }
+  }
 }

@@ -47,3 +47,27 @@ test "a pattern that matches something still takes its comparators" {
     Request.new(Step.on(without_neighboring_bits(Pattern.writes())))
   ) fails :comparators(31)
 }
+
+test "a pattern that matches nothing takes no comparator, however many tests it has" {
+  sparse = without_neighboring_bits(Pattern.writes())
+  nothing = each(
+    sparse.with_bits(3, mask: 3),
+    sparse.with_value_in(0xaaaa_aaab, 0xffff_ffff),
+    sparse.at(1).at(2),
+  )
+
+  expect comparators_in(compile(each(commands_with(nothing)))) == 1
+}
+
+test "a request that only fits with a pattern that matches nothing still fits" {
+  // These take three comparators, or two if address 2 is set apart from the others.
+  var step = Step.on(Pattern.writes().at(0))
+  for address in [1, 2, 4, 5] { step = step.or_on(Pattern.writes().at(u32(address))) }
+  for bit in 8..14 {
+    step = step.or_on(Pattern.reads().with_bits(0, mask: u32(1) << bit))
+  }
+
+  settings = compile(Request.new(step).reset_on(Pattern.writes().at(2).with_value(1).with_value(2)))
+  expect comparators_in(settings) == 8
+  expect settings.evaluate([write_to(3), write_to(2, 1)]) == 1
+}

@@ -44,7 +44,9 @@ proof fn checks_decide_match(patterns: [Pattern], a: Access, b: Access) {
   claim any_matches(patterns, a) == any_matches(patterns, b)
 
   prove every pattern in patterns {
-    every check in pattern.checks { is_in(patterns, check) }
+    if pattern.matches(a) or pattern.matches(b) {
+      every check in pattern.checks { is_in(patterns, check) }
+    }
   }
 }
 
