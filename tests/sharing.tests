@@ -2,7 +2,7 @@
 // refused. These are requests that plainly fit, so they have to be placed.
 
 import random { Rng }
-import tracetrigger { Access, Pattern, Request, Settings, Step, compile }
+import tracetrigger { Access, Pattern, Positions, Request, Settings, Step, compile }
 import /src/compiler { place }
 import ./mount { comparators_in, fed, read_of, write_to }
 
@@ -300,4 +300,35 @@ test "two steps that take five and three with the request's reset fit together" 
     write_to(0x4000_0073),
   ]
   expect fed(compile(request), night).fired_at == 6
+}
+
+test "a filter on just what a step counts takes no comparator, though the step has a recount" {
+  block = Pattern.reads().in_range(0x4000_0030, 0x4000_0053)
+  status = Pattern.reads().in_range(0x4000_0054, 0x4000_005b)
+  var first = Step.on(block).times(3)
+  for recount in spaced(Pattern.writes(), 0x4000_000c, 0x10, 8) {
+    first = first.recount_on(recount)
+  }
+
+  trigger = Request.new(first).then(Step.on(status).times(3).recount_on(block))
+  (request, positions) = each(
+    (trigger.record_only(status), Positions { before: [0, 4, 6], trigger: 7, after: [9] }),
+    (trigger.leave_out(status), Positions { before: [1, 2, 3, 5], trigger: 7, after: [8] }),
+  )
+
+  settings = compile(request)
+  offsets: List<u32> = [0x54, 0x53, 0x53, 0x53, 0x54, 0x5c, 0x5b, 0x5b, 0x53, 0x58]
+  night = offsets.map(offset => read_of(0x4000_0000 + offset))
+  expect comparators_in(settings) <= 7
+  expect fed(settings, night).capture_positions() == positions
+}
+
+test "a filter on a flag takes no comparator if the values that are watched settle it" {
+  var trigger = Request.new(Step.on(Pattern.writes().with_value(0x1111_1111)))
+  for n in u32(2)..=8 {
+    trigger = trigger.then(Step.on(Pattern.writes().with_value(0x1111_1111 * n)))
+  }
+
+  request = trigger.record_only(Pattern.reads().with_value(0x1111_1111).with_bits(1, mask: 1))
+  expect comparators_in(compile(request)) == 8
 }
