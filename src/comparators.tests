@@ -1,4 +1,6 @@
 import random { Rng }
+import ./bus { Access }
+import ./compiler { place }
 import ./drawn { Cells }
 import ./letters { letter, on }
 import ./request { Step }
@@ -181,4 +183,43 @@ test "patterns that match nothing change no comparator, wherever they are" (seed
 fn request_of(lists: [List<Pattern>]) -> Request {
   steps = [step_of(lists[0]), step_of(lists[1], lists[2], lists[3])]
   filtered(trigger_of(steps, lists[4]), lists[5], lists[6])
+}
+
+// Whether, of these accesses, those with the same kind and outputs all pass or are all left out.
+fn tell_among(accesses: [Access], comparators: [Comparator], request: Request) -> Bool {
+  var passes_for = Map<(Kind, List<Bool>), Bool>()
+  accesses.all(access => {
+    outputs = comparators.map(comparator => comparator.matches(access))
+    passes_for.get_or_insert((access.kind, outputs), request.passes(access))
+      == request.passes(access)
+  })
+}
+
+// Returns whether the trigger's comparators could tell the filter.
+fn add_filter(seed: u64) -> Bool {
+  var cells = Cells(seed)
+  lists = List.filled_by(5, _ => List.filled_by(cells.rng.below(3), _ => cells.pattern(1)))
+  steps = lists[..3].map(recounts => step_of([cells.pattern(2)], recounts))
+  trigger = trigger_of(steps, [])
+  comparators = comparators_for(trigger)
+  if comparators.size > 8 { return false }
+
+  request = filtered(trigger, lists[3], lists[4])
+  accesses = cells.every_sort_of_access()
+  is_told = tell_among(accesses, comparators, request)
+  if is_told { expect comparators_for(request).size <= comparators.size }
+  if comparators_for(request).size <= 8 {
+    settings = place(request).settings
+    expect accesses.all(access => settings.passes(access) == request.passes(access))
+  }
+
+  is_told
+}
+
+test "a filter that the trigger's comparators can tell adds none, and is still exact" (seed: u64) {
+  _ = add_filter(seed)
+}
+
+test "the trigger's comparators can tell many of the drawn filters" {
+  expect List.filled_by(200, seed => add_filter(u64(seed))).count(is_told => is_told) > 40
 }
