@@ -6,10 +6,11 @@ import ./comparators { comparators_for }
 import ./counters { Plan, plan_counters, takes_enough_states, two_counts_fit }
 import ./coverage { Coverage, covering_stands_for }
 import ./faithful { filter_alike, fire_together, is_faithful }
+import ./filter { can_record, passes_nothing }
 import ./refusal { Refusal }
 import ./request { Progress, Request }
 import ./settings { CounterId, Settings, State, comparator_count, max_counter_hits, state_count }
-import ./stuck { can_finish, can_record, first_stuck_step, is_stuck, passes_nothing }
+import ./stuck { can_finish, first_stuck_step, is_stuck }
 
 // If several resources run out, the refusal names the first of states, counters, comparators and
 // buffer. Only a request that fits is refused for a stuck step, and last of all for a filter that
@@ -49,7 +50,7 @@ pub fn compile(request: Request) -> Settings fails Refusal {
 
   Placement { settings, coverage } = place(request)
   if first_stuck_step(request, coverage) is some(step) { fail :never_fires(step + 1) }
-  if not can_record(request, coverage) { fail :records_nothing }
+  if not can_record(request) { fail :records_nothing }
   settings
 }
 

@@ -36,9 +36,11 @@ internal fn within(lines: Lines, mask: u32, low: Int, high: Int) -> Condition {
   :test(Test { lines, mask, low: u32(least), high: u32(most) })
 }
 
-internal fn Condition.negated(take self) -> Condition {
-  claim every access: Access { result.holds(access) == not (old self).holds(access) }
+// The condition that this one has the wanted answer.
+internal fn Condition.being(take self, wanted: Bool) -> Condition {
+  claim every access: Access { result.holds(access) == ((old self).holds(access) == wanted) }
 
+  if wanted { return self }
   if self is :known(answer) { :known(not answer) } else { :opposite(self) }
 }
 
@@ -65,8 +67,7 @@ internal fn matching(pattern: Pattern, kind: Kind) -> Condition {
 fn passing(check: Check) -> Condition {
   claim every access: Access { result.holds(access) == check.passes(access.on(check.lines)) }
 
-  inside = within(check.lines, check.span.mask, check.span.low, check.span.high)
-  if check.side is :inside { inside } else { inside.negated() }
+  within(check.lines, check.span.mask, check.span.low, check.span.high).being(check.side is :inside)
 }
 
 internal fn can_match(pattern: Pattern) -> Bool {
@@ -134,7 +135,7 @@ fn Condition.given(self, choice: Choice) -> Condition {
   match self {
     :known(answer) => :known(answer)
     :test(test) => test.given(choice)
-    :opposite(inner) => inner.given(choice).negated()
+    :opposite(inner) => inner.given(choice).being(false)
     :all(parts) => {
       rests = parts.map(part => part.given(choice))
       prove every access: Access {

@@ -2,11 +2,11 @@
 
 import ./bus { Access, Kind, Lines }
 import ./pattern { Check, Span }
-import ./request { Request, checks_decide_action, checks_decide_passing }
+import ./request { Request, checks_decide_action }
 import ./samples { are_alike, samples }
 import ./settings { Comparator, Settings, StateId, comparator_count }
 
-// For any access, there's one with an address and a value from these lists that neither the request
+// For any access, there's one with an address and a value from these lists that neither the trigger
 // nor the comparators can tell from it.
 internal data Coverage { addresses: List<u32>, values: List<u32> }
 
@@ -56,7 +56,7 @@ fn spans_on(lines: Lines, request: Request, settings: Settings) -> List<Span> {
   spans
 }
 
-fn span_of(comparator: Comparator) -> Span {
+internal fn span_of(comparator: Comparator) -> Span {
   Span { mask: comparator.mask, low: comparator.value, high: comparator.value }
 }
 
@@ -84,7 +84,7 @@ internal spec fn covers(words: [u32], lines: Lines, request: Request, settings: 
   }
 }
 
-// Whatever an access does to a step and in the filter, one of these does too.
+// Whatever an access does to a step, one of these does too.
 internal spec fn Coverage.stands_for(self, request: Request) -> Bool {
   every step in 0..request.steps.size {
     every access: Access { @has_one_like(access, request, step) }
@@ -95,8 +95,7 @@ spec fn Coverage.has_one_like(self, access: Access, request: Request, step: Int)
   0 <= step < request.steps.size and any address in @addresses {
     any value in @values {
       request.action(step, Access { kind: access.kind, address, value })
-          == request.action(step, access)
-        and request.passes(Access { kind: access.kind, address, value }) == request.passes(access)
+        == request.action(step, access)
     }
   }
 }
@@ -137,9 +136,8 @@ internal proof fn alike_act_alike(
   require look_alike(a.value, b.value, :data, request, settings)
   claim request.action(step, a) == request.action(step, b)
   claim settings.action(state, a) == settings.action(state, b)
-  claim request.passes(a) == request.passes(b) and settings.passes(a) == settings.passes(b)
+  claim settings.passes(a) == settings.passes(b)
 
   checks_decide_action(request, step, a, b)
-  checks_decide_passing(request, a, b)
   prove every id in 0..comparator_count { settings.is_matched(id, a) == settings.is_matched(id, b) }
 }

@@ -5,8 +5,9 @@ part proofs/faithful
 
 import ./bus { Access, Kind }
 import ./coverage { Coverage, alike_act_alike, covers, look_alike }
+import ./filter { can_tell_filter, look_the_same, tell_filter }
 import ./request { Progress, Request }
-import ./settings { Position, Settings, StateId, state_count }
+import ./settings { Comparator, Position, Settings, StateId, comparator_count, state_count }
 
 // `entries` says how far the request has got when the unit enters each state that's in use.
 internal fn is_faithful(request: Request, settings: Settings, entries: [Progress]) -> Bool {
@@ -75,6 +76,9 @@ fn tables_agree(request: Request, settings: Settings, entries: [Progress]) -> Bo
   claim if result {
     every access: Access { acts_alike(request, settings, entries, access) }
   }
+
+  // The samples only stand for every access in the filter if the comparators settle what passes.
+  if not can_tell_filter(settings.comparators(), request) { return false }
 
   coverage = Coverage(request, settings)
   for address in coverage.addresses {

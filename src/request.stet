@@ -251,18 +251,14 @@ internal fn Request.action(self, step: Int, access: Access) -> Action {
   if any_matches(current.hits, access) { :count } else { :ignore }
 }
 
-// Every check that `action` or `passes` can depend on. Those of a pattern that matches nothing have
+// Every check that `action` can depend on. Those of a pattern that matches nothing have
 // no comparators to limit their number, and may be too many to sample.
 internal fn Request.checks(self) -> List<Check> {
   claim every check: Check {
     if @makes(check) { result.has(check) }
   }
 
-  patterns = @resets
-    + @steps.flat_map(step => step.hits + step.recounts + step.resets)
-    + @filter.record_only
-    + @filter.leave_out
-  checks_in(patterns)
+  checks_in(@resets + @steps.flat_map(step => step.hits + step.recounts + step.resets))
 }
 
 fn checks_in(patterns: [Pattern]) -> List<Check> {
@@ -278,12 +274,9 @@ fn any_matches(patterns: [Pattern], access: Access) -> Bool {
 }
 
 internal spec fn Request.makes(self, check: Check) -> Bool {
-  is_in(@filter.record_only, check)
-    or is_in(@filter.leave_out, check)
-    or is_in(@resets, check)
-    or any step in @steps {
-      is_in(step.hits, check) or is_in(step.recounts, check) or is_in(step.resets, check)
-    }
+  is_in(@resets, check) or any step in @steps {
+    is_in(step.hits, check) or is_in(step.recounts, check) or is_in(step.resets, check)
+  }
 }
 
 spec fn is_in(patterns: [Pattern], check: Check) -> Bool {

@@ -90,6 +90,20 @@ internal fn Settings.comparator(self, id: ComparatorId) -> Comparator? {
   Comparator { lines, mask: @registers[mask_bank + id], value: @registers[value_bank + id] }
 }
 
+// Those that are switched on.
+internal fn Settings.comparators(self) -> List<Comparator> {
+  claim every comparator in result {
+    any id in 0..comparator_count { @comparator(id) == comparator }
+  }
+
+  var comparators = List<Comparator>()
+  for id in 0..comparator_count {
+    if @comparator(id) is some(comparator) { comparators.push(comparator) }
+  }
+
+  comparators
+}
+
 internal fn Settings.set_comparator(edit self, id: ComparatorId, comparator: Comparator) {
   @registers[source_bank + id] = enable_bit | (if comparator.lines is :data { data_bit } else { 0 })
   @registers[mask_bank + id] = comparator.mask

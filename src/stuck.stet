@@ -29,10 +29,6 @@ pub spec fn can_fire(request: Request) -> Bool {
   any activity: List<Access> { request.ends_from(Progress {}, activity, 0) is not none }
 }
 
-pub spec fn passes_nothing(request: Request) -> Bool {
-  every access: Access { not request.passes(access) }
-}
-
 // Returns the index of the first step that no access counts toward.
 internal fn first_stuck_step(request: Request, coverage: Coverage) -> Int? {
   proved require coverage.stands_for(request)
@@ -73,23 +69,4 @@ fn counts_at(request: Request, step: Int, coverage: Coverage, address: u32) -> B
   coverage.accesses_at(address).any(access => {
     hits.any(hit => hit.matches(access)) and request.action(step, access) is :count
   })
-}
-
-internal fn can_record(request: Request, coverage: Coverage) -> Bool {
-  proved require coverage.stands_for(request)
-  claim result == not passes_nothing(request)
-
-  coverage.addresses.any(address => passes_at(request, coverage, address))
-}
-
-fn passes_at(request: Request, coverage: Coverage, address: u32) -> Bool {
-  claim if result {
-    not passes_nothing(request)
-  } else {
-    every value in coverage.values {
-      every kind: Kind { not request.passes(Access { kind, address, value }) }
-    }
-  }
-
-  coverage.accesses_at(address).any(access => request.passes(access))
 }
