@@ -19,6 +19,7 @@
 13. My trigger never takes more comparators than its steps do, each alone with the request's resets.
 14. If my request's writes are cut short, the unit never fires.
 15. A pattern that no access matches takes no comparator, in a step, a reset or the filter.
+16. If my request fits with no filter, and those comparators and an access's kind already tell whether it passes, my filter adds no comparator.
 
 ## Other rules
 - A reset is a bus access that the crew names. For the controller's reset line, they can name the fetch of its reset vector.

@@ -9,12 +9,25 @@ import ./action { Action }
 import ./blocks { Run, separating_blocks }
 import ./bus { Kind, Lines, all_bits }
 import ./condition { can_match }
+import ./filter { can_tell_filter }
 import ./pattern { Check, Pattern }
 import ./request { Filter, Request }
 import ./settings { Comparator, comparator_count }
 
 // The list may be longer than the unit has room for.
 internal fn comparators_for(request: Request) -> List<Comparator> {
+  together = search(request)
+  if not request.has_filter() { return together }
+
+  alone = search(request.without_filter())
+  if together.size <= alone.size { return together }
+
+  // A trigger that doesn't fit may have too many outputs to try, but kinds alone may be enough.
+  shared = if alone.size <= comparator_count { alone[..] } else { [] }
+  if can_tell_filter(shared, request) { alone } else { together }
+}
+
+fn search(request: Request) -> List<Comparator> {
   written = causes_of(request) + filter_causes(request.filter)
   causes = written.filter(cause => can_match(cause.pattern))
   fewest = on_both_lines(causes)

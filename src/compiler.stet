@@ -6,7 +6,7 @@ import ./comparators { comparators_for }
 import ./counters { Plan, plan_counters, takes_enough_states, two_counts_fit }
 import ./coverage { Coverage, covering_stands_for }
 import ./faithful { filter_alike, fire_together, is_faithful }
-import ./filter { can_record, passes_nothing }
+import ./filter { can_record, passes_nothing, tell_filter }
 import ./refusal { Refusal }
 import ./request { Progress, Request }
 import ./settings { CounterId, Settings, State, comparator_count, max_counter_hits, state_count }

@@ -332,3 +332,23 @@ test "a filter on a flag takes no comparator if the values that are watched sett
   request = trigger.record_only(Pattern.reads().with_value(0x1111_1111).with_bits(1, mask: 1))
   expect comparators_in(compile(request)) == 8
 }
+
+test "a filter that the comparators can tell takes none, however many tests it has" {
+  trigger = Request.new(Step.on(Pattern.writes().with_value(0)))
+  any_flag =
+    List.filled_by(32, bit => Pattern.reads().with_bits(u32(1) << bit, mask: u32(1) << bit))
+  settings = compile(with_filter(trigger, any_flag, []))
+  night = [read_of(0, 1), read_of(0, 0), read_of(0, 0x8000_0000), write_to(0, 1), write_to(0, 0)]
+  expect comparators_in(settings) == 1
+  expect fed(settings, night).capture_positions()?.before == [0, 2]
+
+  // Without its lowest flag, it has to tell 0 from 1.
+  expect compile(with_filter(trigger, any_flag[1..], [])) fails :comparators_with_filter(32, 1)
+  expect compile(with_filter(trigger, any_flag, any_flag)) fails :records_nothing
+}
+
+test "a filter that comes down to kinds adds nothing to a trigger that's too large" {
+  ragged = Pattern.writes().in_range(0, 0x5_5554)
+  request = Request.new(Step.on(ragged)).record_only(Pattern.reads()).leave_out(setup_writes())
+  expect compile(request) fails :comparators_with_filter(10, 10)
+}

@@ -32,3 +32,10 @@ pub proof fn shared_counts_fit(request: Request, first: Int, second: Int) {
 
   two_counts_fit(request.steps.map(step => Int(step.repeats)), first, second)
 }
+
+// If a request fits with no filter, a filter that its comparators can already tell adds none.
+pub proof fn told_filter_adds_none(request: Request) {
+  require comparators_for(request.trigger_alone()).size <= 8
+  require tell_filter(comparators_for(request.trigger_alone()), request)
+  claim comparators_for(request).size <= comparators_for(request.trigger_alone()).size
+}
