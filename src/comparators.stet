@@ -14,7 +14,8 @@ import ./pattern { Check, Pattern }
 import ./request { Filter, Request }
 import ./settings { Comparator, comparator_count }
 
-// The list may be longer than the unit has room for.
+// The list may be longer than the unit has room for. A filter adds nothing to it if the trigger's
+// own comparators can tell what passes.
 internal fn comparators_for(request: Request) -> List<Comparator> {
   together = search(request)
   if not request.has_filter() { return together }
@@ -30,16 +31,13 @@ internal fn comparators_for(request: Request) -> List<Comparator> {
 fn search(request: Request) -> List<Comparator> {
   written = causes_of(request) + filter_causes(request.filter)
   causes = written.filter(cause => can_match(cause.pattern))
-  fewest = on_both_lines(causes)
+  fewest = Lines.all.flat_map(lines => fewest_comparators(causes, lines).into_list())
   if fewest.size <= comparator_count or causes.size == written.size { return fewest }
 
   // By chance, a pattern that matches nothing can cut the others into blocks that merge better.
-  as_written = on_both_lines(written)
+  // Dropping it mustn't be what gets a request refused.
+  as_written = Lines.all.flat_map(lines => pooled_or_divided(written, lines).into_list())
   if as_written.size <= comparator_count { as_written } else { fewest }
-}
-
-fn on_both_lines(causes: [Cause]) -> List<Comparator> {
-  Lines.all.flat_map(lines => fewest_comparators(causes, lines).into_list())
 }
 
 // During the step, an access that matches the pattern leads to the action. `owner` is the step that
