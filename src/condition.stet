@@ -163,6 +163,7 @@ fn Test.given(self, choice: Choice) -> Condition {
     (choice.made(access).on(@lines) & @mask)
       == (access.on(@lines) & (@mask & ~choice.bit())) + settled
   } by {
+    // The masked word is the sum of its bits, so a bit that's set moves both ends down.
     bit_adds(access, choice, @mask)
   }
 

@@ -18,12 +18,4 @@ proof fn has_a_sample(
   }
 
   claim any sample in accesses { look_the_same(comparators, sample, access) }
-
-  if coverage.addresses.first_where(
-    word => match_alike(comparators, :address, word, access.address)
-  ) is some(address)
-      and coverage.values.first_where(word => match_alike(comparators, :data, word, access.value))
-        is some(value) {
-    prove look_the_same(comparators, Access { kind: access.kind, address, value }, access)
-  }
 }
