@@ -74,9 +74,11 @@ A step is *stuck* if no access at all is a hit of it without also matching one o
 ## What fits
 
 - **Comparators** are shared by the whole request. Its addresses and values take the fewest aligned blocks that tell them apart, and a block may be a hole in another, so 0x1001 to 0x1fff takes two. Blocks that differ in one bit are then merged. Each different `with_bits` test takes a comparator, though one bit's set and clear share.
-  - A request never takes more than its steps and its resets would side by side, nor a step more than its hits, recounts and resets would.
-  - The filter shares them too, and its ranges are just as exact. One on kinds alone takes none, and a trigger and a filter never take more than they would side by side.
-  - Other masks aren't searched, and a pattern that another makes redundant may still take comparators, so a refused request may still fit if you restate it.
+  - A request never takes more than its lists of patterns add up to, each compiled alone as the hits of one step. The lists are each step's hits, recounts and resets, the request's resets, `record_only` and `leave_out`, and one that comes again is counted once.
+  - A trigger never takes more than its steps add up to, each compiled alone with the request's resets.
+  - The filter shares them too, and its ranges are just as exact. If a request fits with no filter, and those comparators and an access's kind already tell whether it passes, the filter adds none. A trigger and a filter never take more than they would side by side.
+  - A pattern that no access matches takes none. Very rarely, one happens to help the others merge, and a request that only fits that way gets its settings. The sums above don't count on that luck.
+  - Sharing ends there. Other masks aren't searched, two lists that have only some patterns in common may not share those, and a pattern that another makes redundant may still take comparators. `reads()` and `writes()` as alternatives may take more than `reads_and_writes()`, and a filter that the comparators only partly tell may take all that it would alone. So a refused request may still fit if you restate it.
 - **Counters** count up to 65,536, and steps with the same count share one. A third count, or a larger one, is made from spare states, as 107 is from 100 and 7. It's refused only if no setting of the counters fits.
 - **States:** every step takes at least one. The filter takes no state or counter.
 
@@ -86,7 +88,7 @@ With a filter it takes 4 to 8 ns, or 14 ns if accesses pass at random, so that n
 
 A unit that has stopped still follows the night, in case it's re-armed. Feeding it takes up to as long as feeding one that's watching.
 
-A request of ordinary size compiles in a few milliseconds, but time and memory grow with the square of a list's length. Listing 4,096 addresses singly takes about a second, and 32,768 take 45 seconds and 3 GB. Listing 1,000 addresses and 1,000 values takes half a minute, and that grows with the cube.
+A request of ordinary size compiles in a few milliseconds, but time and memory grow with the square of a list's length. Listing 4,096 addresses singly takes about a second, and 32,768 take 45 seconds and 3 GB. Listing 1,000 addresses and 1,000 values takes half a minute, and that grows with the cube. A long list takes a few times as long beside other steps, resets and a filter. Deciding whether a pattern matches anything, or whether the comparators tell a filter, is a search over bits with no limit on its time. The 31 tests of "no two neighboring bits" take under a millisecond, and 750 random tests that contradict each other take about a second.
 
 ## What's proved
 
@@ -100,6 +102,9 @@ These hold for all inputs, but what's said of `compile` covers only the calls th
 - Each `Step` and `Request` call stores what it's given, and keeps all that earlier calls said, except that a second `times` or `keep_after` replaces the first. Only `times(0)` fails.
 - Settings for one range fire on the first access inside it, and on none outside it. Settings for n hits of one pattern fire on the nth.
 - Compiled settings never fire on an access that isn't a hit of the last step, on one that should reset or recount, or after fewer accesses than the repeats add up to.
+
+**Comparators**
+- If a request with no filter takes at most 8, and those and an access's kind tell whether it passes a filter, it takes no more with that filter.
 
 **The registers**
 - The writes read back as the same settings, whatever valid writes came before them. `from_writes` accepts just the registers and bits that REGISTERS.md lists.
@@ -131,8 +136,10 @@ The search for comparators, and the code that fills in the states, tables and fi
 ## What's only tested
 
 - That `compile` never panics or hangs, on generated requests.
-- That steps share comparators. Generated requests take at most one for each word, aligned block or bit test that they watch, and no more than their parts do alone. A step that comes again takes no more. These tests include requests with a stuck step. Merging two blocks, and sharing a bit's set and clear, are tried on each of the 32 bits. The search for blocks is compared with brute force on small cases. No test shows that different steps always share a list of addresses or a range of several blocks, and sometimes they don't (bug 1 in REVIEWS.md).
-- That the filter shares them. Generated filters take no more with a trigger than the two do alone, whatever the order of their patterns, and none if they're on kinds, or on just the hits of a step that has no recount or reset. If the step has one, the filter may take more (bug 2 in REVIEWS.md).
+- That steps share comparators. Generated requests take at most one for each word, aligned block or bit test that they watch, and no more than their parts do alone. A step that comes again takes no more. These tests include requests with a stuck step. Merging two blocks, and sharing a bit's set and clear, are tried on each of the 32 bits. The search for blocks is compared with brute force on small cases.
+- That a request takes no more comparators than its different lists do alone, nor a trigger more than its steps do apart.
+- That a pattern which matches nothing takes none. Finding just those patterns is proved.
+- That the filter shares them in other ways. Generated filters take no more with a trigger than the two do alone, whatever the order of their patterns, and none if they're on kinds, or on just the hits of a step that has no recount or reset.
 - That `request.evaluate` means what this page says for several steps, alternatives, resets and recounts. It's compared with a separate model on generated requests.
 - That src/datasheet.stet says what REGISTERS.md does. tests/chip.tests is a second reading of that page, and is compared with `Unit` on compiled and on arbitrary writes. What that page says of re-arming is only in the second reading.
 - The text of the listing and of the messages, and which kind of `BadWrite` is given.
