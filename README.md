@@ -65,7 +65,7 @@ An access *passes* the filter if it matches no `leave_out` pattern, and matches 
 | `request.evaluate(activity)`, `settings.evaluate(activity)` | The trigger's position, worked out directly from the request, or plainly from the registers. |
 | `request.passes(access)` | Whether the access passes the filter's patterns. |
 
-Make the writes in the order that they're given. They begin with CLEAR and end with STATE[0], and a unit that's loaded with only a shorter start of them never fires. A short list can't be told from a whole one, so `from_writes` accepts it without a word, and the night then looks quiet.
+Make the writes in the order that they're given. They begin with CLEAR and end with STATE[0], and a unit that's loaded with only a shorter start of them never fires. A short list can't be told from a whole one, so `from_writes` accepts it without a word, and the night then looks quiet. A unit that gets none of them keeps what it held before.
 
 You can re-arm at any time, and as often as you like, so read the capture first. Positions go on, counting every access that the unit was ever fed. The next capture reaches back past the re-arm, and is just what it would be had the unit never fired before. So it includes accesses that were fed while the unit had stopped, though those aren't hits. It has an old trigger, or what followed one, only where that passes the filter. The number to keep is counted from the new trigger, and a filter that ended at the old one applies again.
 
