@@ -17,3 +17,18 @@ test "only the whole of a request's writes fires, and then not across a reset" {
   expect fed(settings, [write_to(command), write_to(torque)]).fired_at
     == if count == 17 { some(1) } else { none }
 }
+
+test "last night's trigger stays until the first of tonight's writes" {
+  last_night = compile(Request.new(on_command())).writes()
+  tonight = compile(Request.new(Step.on(Pattern.writes().at(torque)).times(2))).writes()
+  expect tonight.size == 8
+
+  count = each(0..=8)
+  settings = Settings.from_writes(last_night + tonight[..count])
+  unit = fed(settings, [write_to(command), write_to(torque), write_to(torque)])
+  expect unit.fired_at == match count {
+    0 => some(0)
+    8 => some(2)
+    else => none
+  }
+}

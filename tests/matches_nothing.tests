@@ -59,15 +59,31 @@ test "a pattern that matches nothing takes no comparator, however many tests it 
   expect comparators_in(compile(each(commands_with(nothing)))) == 1
 }
 
-test "a request that only fits with a pattern that matches nothing still fits" {
-  // These take three comparators, or two if address 2 is set apart from the others.
+// Its five addresses take three comparators, or two if address 2 is set apart from the others. Each
+// flag, from bit 8 to the last, takes one more.
+fn on_addresses_or_flags(last_bit: Int) -> Request {
   var step = Step.on(Pattern.writes().at(0))
   for address in [1, 2, 4, 5] { step = step.or_on(Pattern.writes().at(u32(address))) }
-  for bit in 8..14 {
+  for bit in 8..=last_bit {
     step = step.or_on(Pattern.reads().with_bits(0, mask: u32(1) << bit))
   }
 
-  settings = compile(Request.new(step).reset_on(Pattern.writes().at(2).with_value(1).with_value(2)))
+  Request.new(step)
+}
+
+fn lucky_stray() -> Pattern { Pattern.writes().at(2).with_value(1).with_value(2) }
+
+test "a request that only fits with a pattern that matches nothing still fits" {
+  request = on_addresses_or_flags(13)
+  expect compile(request) fails :comparators(9)
+
+  settings = compile(request.reset_on(lucky_stray()))
   expect comparators_in(settings) == 8
   expect settings.evaluate([write_to(3), write_to(2, 1)]) == 1
+}
+
+test "a request that fits without that luck doesn't use it" {
+  request = on_addresses_or_flags(12)
+  expect comparators_in(compile(request)) == 8
+  expect compile(request.reset_on(lucky_stray())).writes() == compile(request).writes()
 }

@@ -125,3 +125,16 @@ test "what was recorded only because the filter had ended isn't in the next capt
   unit.feed([hit])
   expect unit.capture_positions() == Positions { before: [0, 1], trigger: 257, after: [] }
 }
+
+test "a unit whose filter passes little doesn't stop, and misses a fault before its re-arm" {
+  settings = compile(Request.new(on_command()).record_only(Pattern.writes().at(command)))
+  var unit = fed(settings, [hit, reading, hit] + List.filled(1000, reading))
+  expect unit.fired_at == 0 and not unit.has_stopped()
+  expect unit.capture_positions() == Positions { before: [], trigger: 0, after: [2] }
+
+  unit.rearm()
+  expect_armed(unit)
+
+  unit.feed([hit])
+  expect unit.capture_positions() == Positions { before: [0, 2], trigger: 1003, after: [] }
+}

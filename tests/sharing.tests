@@ -270,6 +270,22 @@ test "two steps that recount on one range share it" {
   expect fed(settings, interrupted_night()).fired_at == 9
 }
 
+test "two steps that recount on one range get their comparators in the order of their lists" {
+  steps = board_reads_then_block_reads().map(step => step.recount_on(setup_writes()))
+  settings = compile(sequence(steps, []))
+  expect settings.writes().size == 34
+  expect written_to_bank(settings, 0x040) == [1; 7]
+  expect written_to_bank(settings, 0x080)
+    == [0x4000_000c, 0x4000_000c, 0x4000_0010, 0x4000_0020, 0x4000_0030, 0x4000_0030, 0x4000_0040]
+  expect written_to_bank(settings, 0x060)
+    == [0xffff_fe3f, 0xffff_fffc, 0xffff_fff0, 0xffff_fff0, 0xffff_fffc, 0xffff_fff0, 0xffff_fff8]
+}
+
+// The eight SOURCE registers start at 0x040, the MASK ones at 0x060 and the VALUE ones at 0x080.
+fn written_to_bank(settings: Settings, start: u32) -> List<u32> {
+  settings.writes().filter(write => start <= write.offset < start + 0x20).map(write => write.value)
+}
+
 test "two steps that reset on one range share it, wherever the reset is written" {
   steps = board_reads_then_block_reads()
   settings = compile(
@@ -351,4 +367,12 @@ test "a filter that comes down to kinds adds nothing to a trigger that's too lar
   ragged = Pattern.writes().in_range(0, 0x5_5554)
   request = Request.new(Step.on(ragged)).record_only(Pattern.reads()).leave_out(setup_writes())
   expect compile(request) fails :comparators_with_filter(10, 10)
+}
+
+test "an alternative that adds no hit can still take comparators" {
+  block = Step.on(Pattern.accesses().in_range(0x4000_0000, 0x4000_ffff))
+  redundant = Pattern.writes().in_range(0x4000_0554, 0x4000_aaa7).with_value(1)
+  expect comparators_in(compile(Request.new(block))) == 1
+  expect compile(Request.new(block.or_on(redundant))) fails refusal
+    and "{refusal}" == "out of comparators: the best placement found takes 14, and the unit has 8"
 }
