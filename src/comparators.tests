@@ -1,8 +1,9 @@
 import random { Rng }
-import ./bus { Access }
+import ./bus { Access, Kind, all_bits }
 import ./compiler { place }
 import ./drawn { Cells }
 import ./letters { letter, on }
+import ./pattern { Pattern }
 import ./request { Step }
 
 fn needed(step: Step) -> Int { comparators_for(Request(step)).size }
