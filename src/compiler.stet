@@ -4,7 +4,7 @@ part proofs/compiler
 
 import ./comparators { comparators_for }
 import ./counters { Plan, plan_counters, takes_enough_states, two_counts_fit }
-import ./coverage { Coverage, covering_stands_for }
+import ./coverage { Coverage, checks_of, covering_stands_for }
 import ./faithful { filter_alike, fire_together, is_faithful }
 import ./filter { can_record, passes_nothing, tell_filter }
 import ./refusal { Refusal }
@@ -77,8 +77,9 @@ pub fn place(request: Request) -> Placement fails Refusal {
   var settings = Settings.cleared()
   for id, comparator in comparators { settings.set_comparator(id, comparator) }
   entries = set_states(edit settings, plan)
-  coverage = Coverage(request, settings)
-  proof covering_stands_for(coverage, request, settings)
+  checks = checks_of(request, settings)
+  coverage = Coverage(checks)
+  proof covering_stands_for(coverage, checks, request, settings)
   fill_tables(edit settings, request, entries, coverage)
   settings.set_kept_after(kept_after)
   if request.filter_ends() { settings.set_filter_ends() }

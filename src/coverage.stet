@@ -1,29 +1,31 @@
-// A few accesses that stand for every access that the bus could carry.
+// A few accesses that stand for every access that the bus could carry, as far as some checks can
+// tell. Each bit test may double their number, so this is only for comparators, and for a trigger
+// that's known to fit in them. Anything else is searched, by condition.stet.
+
+part proofs/coverage
 
 import ./bus { Access, Kind, Lines }
 import ./pattern { Check, Span }
 import ./request { Request, checks_decide_action }
-import ./samples { are_alike, samples }
+import ./samples { samples }
 import ./settings { Comparator, Settings, StateId, comparator_count }
 
-// For any access, there's one with an address and a value from these lists that neither the trigger
-// nor the comparators can tell from it.
-internal data Coverage { addresses: List<u32>, values: List<u32> }
-
-internal fn Coverage.new(request: Request, settings: Settings) -> Coverage {
-  claim covers(result.addresses, :address, request, settings)
-  claim covers(result.values, :data, request, settings)
-
-  Coverage {
-    addresses: samples_on(:address, request, settings),
-    values: samples_on(:data, request, settings),
-  }
+// Its accesses are those of every kind, with each of these addresses and each of these values.
+internal type Coverage {
+  internal readonly addresses: List<u32>,
+  internal readonly values: List<u32>,
 }
 
-fn samples_on(lines: Lines, request: Request, settings: Settings) -> List<u32> {
-  claim covers(result, lines, request, settings)
+internal fn Coverage.new(checks: [Check]) -> Coverage {
+  claim result.covers(checks)
 
-  samples(spans_on(lines, request, settings))
+  Coverage { addresses: samples_on(:address, checks), values: samples_on(:data, checks) }
+}
+
+fn samples_on(lines: Lines, checks: [Check]) -> List<u32> {
+  claim has_every_sort(result, lines, checks)
+
+  samples(checks.filter(check => check.lines == lines).map(check => check.span))
 }
 
 // There are too many to list for a large request, so this gives those at one address.
@@ -35,53 +37,38 @@ internal fn Coverage.accesses_at(self, address: u32) -> List<Access> {
   @values.flat_map(value => Kind.all.map(kind => Access { kind, address, value }))
 }
 
-fn spans_on(lines: Lines, request: Request, settings: Settings) -> List<Span> {
-  claim every check: Check {
-    if request.makes(check) and check.lines == lines { result.has(check.span) }
-  }
-
-  claim every id in 0..comparator_count {
-    if settings.comparator(id) is some(comparator) and comparator.lines == lines {
-      result.has(span_of(comparator))
-    }
-  }
-
-  var spans = request.checks().filter(check => check.lines == lines).map(check => check.span)
-  for id in 0..comparator_count {
-    if settings.comparator(id) is some(comparator) and comparator.lines == lines {
-      spans.push(span_of(comparator))
-    }
-  }
-
-  spans
+// The check that an access passes if the comparator matches it.
+internal fn check_of(comparator: Comparator) -> Check {
+  Comparator { lines, mask, value } = comparator
+  Check { lines, side: :inside, span: Span { mask, low: value, high: value } }
 }
 
-internal fn span_of(comparator: Comparator) -> Span {
-  Span { mask: comparator.mask, low: comparator.value, high: comparator.value }
+// All that the request's trigger and the settings' comparators ask of an access.
+internal fn checks_of(request: Request, settings: Settings) -> List<Check> {
+  claim has_checks_of(result, request, settings)
+
+  request.checks() + settings.comparators().map(check_of)
 }
 
-// No check and no comparator on these lines tells the two words apart.
-internal spec fn look_alike(
-  a: u32,
-  b: u32,
-  lines: Lines,
-  request: Request,
-  settings: Settings,
-) -> Bool {
+internal spec fn has_checks_of(checks: [Check], request: Request, settings: Settings) -> Bool {
   (every check: Check {
-    if request.makes(check) and check.lines == lines { check.span.has(a) == check.span.has(b) }
+    if request.makes(check) { checks.has(check) }
   })
     and every id in 0..comparator_count {
-      if settings.comparator(id) is some(comparator) and comparator.lines == lines {
-        span_of(comparator).has(a) == span_of(comparator).has(b)
-      }
+      if settings.comparator(id) is some(comparator) { checks.has(check_of(comparator)) }
     }
 }
 
-internal spec fn covers(words: [u32], lines: Lines, request: Request, settings: Settings) -> Bool {
-  every word: u32 {
-    any sample in words { look_alike(word, sample, lines, request, settings) }
+// They're of one kind, and none of the checks tells them apart.
+internal spec fn look_alike(checks: [Check], a: Access, b: Access) -> Bool {
+  a.kind == b.kind and every check in checks {
+    check.span.has(a.on(check.lines)) == check.span.has(b.on(check.lines))
   }
+}
+
+// Any access looks like one of its own.
+internal spec fn Coverage.covers(self, checks: [Check]) -> Bool {
+  has_every_sort(@addresses, :address, checks) and has_every_sort(@values, :data, checks)
 }
 
 // Whatever an access does to a step, one of these does too.
@@ -98,46 +85,4 @@ spec fn Coverage.has_one_like(self, access: Access, request: Request, step: Int)
         == request.action(step, access)
     }
   }
-}
-
-internal proof fn covering_stands_for(coverage: Coverage, request: Request, settings: Settings) {
-  require covers(coverage.addresses, :address, request, settings),
-    covers(coverage.values, :data, request, settings)
-  claim coverage.stands_for(request)
-
-  prove every step in 0..request.steps.size {
-    every access: Access { coverage.has_one_like(access, request, step) }
-  } by {
-    if coverage.addresses.first_where(
-      word => look_alike(access.address, word, :address, request, settings)
-    ) is some(address)
-        and coverage.values.first_where(
-          word => look_alike(access.value, word, :data, request, settings)
-        ) is some(value) {
-      alike_act_alike(request, settings, step, 0, access, Access {
-        kind: access.kind,
-        address,
-        value,
-      })
-    }
-  }
-}
-
-internal proof fn alike_act_alike(
-  request: Request,
-  settings: Settings,
-  step: Int,
-  state: StateId,
-  a: Access,
-  b: Access,
-) {
-  require 0 <= step < request.steps.size, a.kind == b.kind
-  require look_alike(a.address, b.address, :address, request, settings)
-  require look_alike(a.value, b.value, :data, request, settings)
-  claim request.action(step, a) == request.action(step, b)
-  claim settings.action(state, a) == settings.action(state, b)
-  claim settings.passes(a) == settings.passes(b)
-
-  checks_decide_action(request, step, a, b)
-  prove every id in 0..comparator_count { settings.is_matched(id, a) == settings.is_matched(id, b) }
 }

@@ -4,8 +4,9 @@
 part proofs/faithful
 
 import ./bus { Access, Kind }
-import ./coverage { Coverage, alike_act_alike, covers, look_alike }
-import ./filter { can_tell_filter, look_the_same, tell_filter }
+import ./coverage { Coverage, alike_act_alike, checks_of, has_checks_of }
+import ./filter { can_tell_filter, give_same_outputs, tell_filter }
+import ./pattern { Check }
 import ./request { Progress, Request }
 import ./settings { Comparator, Position, Settings, StateId, comparator_count, state_count }
 
@@ -80,13 +81,14 @@ fn tables_agree(request: Request, settings: Settings, entries: [Progress]) -> Bo
   // The samples only stand for every access in the filter if the comparators settle what passes.
   if not can_tell_filter(settings.comparators(), request) { return false }
 
-  coverage = Coverage(request, settings)
+  checks = checks_of(request, settings)
+  coverage = Coverage(checks)
   for address in coverage.addresses {
     if not agrees_at(request, settings, entries, coverage, address) { return false }
   }
 
   prove every access: Access { acts_alike(request, settings, entries, access) } by {
-    samples_are_enough(request, settings, entries, coverage, access)
+    samples_are_enough(request, settings, entries, checks, coverage, access)
   }
 
   true

@@ -1,14 +1,13 @@
-// Answers questions about a filter by searching. It can't be sampled as the steps are, since a
-// filter that takes no comparator may have any number of bit tests.
+// Answers questions about a filter by searching. Only comparators are sampled here, and never the
+// filter's own patterns, since a filter that takes no comparator may have any number of bit tests.
 
 part proofs/filter
 
-import ./bus { Access, Kind, Lines }
+import ./bus { Access, Kind }
 import ./condition { Condition, all_of, matching, within }
-import ./coverage { Coverage, span_of }
+import ./coverage { Coverage, check_of }
 import ./pattern { Pattern }
 import ./request { Request }
-import ./samples { samples }
 import ./settings { Comparator }
 
 pub spec fn passes_nothing(request: Request) -> Bool {
@@ -28,11 +27,13 @@ internal spec fn tell_filter(comparators: [Comparator], request: Request) -> Boo
 
 spec fn is_settled(comparators: [Comparator], request: Request, access: Access) -> Bool {
   every other: Access {
-    if look_the_same(comparators, access, other) { request.passes(other) == request.passes(access) }
+    if give_same_outputs(comparators, access, other) {
+      request.passes(other) == request.passes(access)
+    }
   }
 }
 
-internal spec fn look_the_same(comparators: [Comparator], a: Access, b: Access) -> Bool {
+internal spec fn give_same_outputs(comparators: [Comparator], a: Access, b: Access) -> Bool {
   a.kind == b.kind
     and every comparator in comparators { comparator.matches(a) == comparator.matches(b) }
 }
@@ -48,22 +49,18 @@ fn settles(comparators: [Comparator], request: Request, access: Access) -> Bool 
   claim result == is_settled(comparators, request, access)
 
   differing = passing(request, access.kind).being(not request.passes(access))
-  all_of([looking_like(comparators, access), differing]).example(access.kind) is none
+  all_of([with_outputs_of(comparators, access), differing]).example(access.kind) is none
 }
 
 fn one_of_each_sort(comparators: [Comparator]) -> List<Access> {
   claim every access: Access {
-    any sample in result { look_the_same(comparators, sample, access) }
+    any sample in result { give_same_outputs(comparators, sample, access) }
   }
 
-  coverage = Coverage {
-    addresses: samples_on(:address, comparators),
-    values: samples_on(:data, comparators),
-  }
-
+  coverage = Coverage(comparators.map(check_of))
   accesses = coverage.addresses.flat_map(address => coverage.accesses_at(address))
   prove every access: Access {
-    any sample in accesses { look_the_same(comparators, sample, access) }
+    any sample in accesses { give_same_outputs(comparators, sample, access) }
   } by {
     has_a_sample(comparators, coverage, accesses, access)
   }
@@ -71,24 +68,10 @@ fn one_of_each_sort(comparators: [Comparator]) -> List<Access> {
   accesses
 }
 
-fn samples_on(lines: Lines, comparators: [Comparator]) -> List<u32> {
-  claim every word: u32 {
-    any sample in result { match_alike(comparators, lines, sample, word) }
-  }
-
-  samples(comparators.filter(comparator => comparator.lines == lines).map(span_of))
-}
-
-spec fn match_alike(comparators: [Comparator], lines: Lines, a: u32, b: u32) -> Bool {
-  every comparator in comparators {
-    if comparator.lines == lines { span_of(comparator).has(a) == span_of(comparator).has(b) }
-  }
-}
-
-fn looking_like(comparators: [Comparator], access: Access) -> Condition {
+fn with_outputs_of(comparators: [Comparator], access: Access) -> Condition {
   claim every other: Access {
     if other.kind == access.kind {
-      result.holds(other) == look_the_same(comparators, access, other)
+      result.holds(other) == give_same_outputs(comparators, access, other)
     }
   }
 

@@ -96,6 +96,10 @@ internal fn Settings.comparators(self) -> List<Comparator> {
     any id in 0..comparator_count { @comparator(id) == comparator }
   }
 
+  claim every id in 0..comparator_count {
+    if @comparator(id) is some(comparator) { result.has(comparator) }
+  }
+
   var comparators = List<Comparator>()
   for id in 0..comparator_count {
     if @comparator(id) is some(comparator) { comparators.push(comparator) }

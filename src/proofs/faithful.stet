@@ -44,11 +44,11 @@ proof fn samples_are_enough(
   request: Request,
   settings: Settings,
   entries: [Progress],
+  checks: [Check],
   coverage: Coverage,
   access: Access,
 ) {
-  require covers(coverage.addresses, :address, request, settings),
-    covers(coverage.values, :data, request, settings)
+  require has_checks_of(checks, request, settings), coverage.covers(checks)
   require tell_filter(settings.comparators(), request)
   require every address in coverage.addresses {
     acts_alike_at(request, settings, entries, address, coverage.values)
@@ -56,21 +56,10 @@ proof fn samples_are_enough(
 
   claim acts_alike(request, settings, entries, access)
 
-  if coverage.addresses.first_where(
-    word => look_alike(access.address, word, :address, request, settings)
-  ) is some(address)
-      and coverage.values.first_where(
-        word => look_alike(access.value, word, :data, request, settings)
-      ) is some(value) {
-    sample = Access { kind: access.kind, address, value }
-    alike_act_alike(request, settings, 0, 0, access, sample)
-    prove look_the_same(settings.comparators(), access, sample)
-    prove every id, entry in entries {
-      settings.action(id, access) == request.action(entry.step, access)
-    } by {
-      alike_act_alike(request, settings, entry.step, id, access, sample)
-    }
-  }
+  sample = coverage.sample_for(access, checks)
+  alike_act_alike(request, settings, checks, access, sample)
+  prove acts_alike(request, settings, entries, sample)
+  prove give_same_outputs(settings.comparators(), access, sample)
 }
 
 // The unit is in a state that's in use, and hasn't yet had that state's last hit.

@@ -1,4 +1,4 @@
-// Why samples of the addresses and of the values give an access of each sort.
+// Why a coverage of the comparators' checks has an access for each of their outputs.
 
 part of filter
 
@@ -8,14 +8,14 @@ proof fn has_a_sample(
   accesses: [Access],
   access: Access,
 ) {
-  require any word in coverage.addresses {
-    match_alike(comparators, :address, word, access.address)
-  }
+  spec checks = comparators.map(check_of)
 
-  require any word in coverage.values { match_alike(comparators, :data, word, access.value) }
+  require coverage.covers(checks)
   require every address in coverage.addresses {
     every value in coverage.values { accesses.has(Access { kind: access.kind, address, value }) }
   }
 
-  claim any sample in accesses { look_the_same(comparators, sample, access) }
+  claim any sample in accesses { give_same_outputs(comparators, sample, access) }
+
+  prove give_same_outputs(comparators, coverage.sample_for(access, checks), access)
 }
