@@ -10,7 +10,7 @@ import ./filter { can_record, passes_nothing, tell_filter }
 import ./refusal { Refusal }
 import ./request { Progress, Request }
 import ./settings { CounterId, Settings, State, comparator_count, max_counter_hits, state_count }
-import ./stuck { can_finish, first_stuck_step, is_stuck }
+import ./stuck { can_finish, first_stuck_step, is_first_stuck, is_stuck }
 
 // If several resources run out, the refusal names the first of states, counters, comparators and
 // buffer. Only a request that fits is refused for a stuck step, and last of all for a filter that
@@ -48,22 +48,22 @@ pub fn compile(request: Request) -> Settings fails Refusal {
     states_are_needed(request)
   }
 
-  Placement { settings, coverage } = place(request)
-  if first_stuck_step(request, coverage) is some(step) { fail :never_fires(step + 1) }
+  Placement { settings, stuck_step } = place(request)
+  if stuck_step is some(step) { fail :never_fires(step + 1) }
   if not can_record(request) { fail :records_nothing }
   settings
 }
 
-// A request's settings, and the accesses that their tables were filled from.
-pub type Placement { pub readonly settings: Settings, coverage: Coverage }
+// A request's settings, and the index of its first stuck step if it has one.
+pub data Placement { settings: Settings, stuck_step: Int? }
 
-// Fits the request onto the unit, without asking whether it can ever fire or record. It's `pub` for
-// the generated tests, which check sharing and firing on every request that they draw.
+// Fits the request onto the unit, even if it can never fire or record. It's `pub` for the generated
+// tests, which check sharing and firing on every request that they draw.
 pub fn place(request: Request) -> Placement fails Refusal {
   claim if succeeds { fire_together(request, result.settings) }
   claim if succeeds { filter_alike(request, result.settings) }
   claim if succeeds { result.settings.kept_after() == request.wanted_after() }
-  claim if succeeds { result.coverage.stands_for(request) }
+  claim if succeeds { is_first_stuck(request, result.stuck_step) }
 
   plan = plan_for(request)
   comparators = comparators_for(request)
@@ -85,7 +85,7 @@ pub fn place(request: Request) -> Placement fails Refusal {
   if request.filter_ends() { settings.set_filter_ends() }
 
   if not is_faithful(request, settings, entries) { panic("the settings don't match the request") }
-  Placement { settings, coverage }
+  Placement { settings, stuck_step: first_stuck_step(request, coverage) }
 }
 
 // A state takes 65,536 hits at most, and never serves two steps.

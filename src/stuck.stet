@@ -1,4 +1,8 @@
-// Finds a step that nothing on the bus could ever finish, or a filter that nothing could pass.
+// Finds a step that nothing on the bus could ever finish.
+//
+// Patterns and filters are searched, since they may have too many bit tests to sample. But only a
+// request that fits is asked about here, and its samples have already been made, to fill its
+// tables. Going through them again is quicker than a search for each step.
 
 part proofs/stuck
 
@@ -24,6 +28,14 @@ pub spec fn can_finish(request: Request, steps: Int) -> Bool {
   every index in 0..steps { not is_stuck(request, index) }
 }
 
+// It's the index of the first stuck step, or none if no step is stuck.
+pub spec fn is_first_stuck(request: Request, index: Int?) -> Bool {
+  match index {
+    some(step) => is_stuck(request, step) and can_finish(request, step)
+    none => can_finish(request, request.steps.size)
+  }
+}
+
 // `request.evaluate` finds a trigger in some activity.
 pub spec fn can_fire(request: Request) -> Bool {
   any activity: List<Access> { request.ends_from(Progress {}, activity, 0) is not none }
@@ -32,10 +44,7 @@ pub spec fn can_fire(request: Request) -> Bool {
 // Returns the index of the first step that no access counts toward.
 internal fn first_stuck_step(request: Request, coverage: Coverage) -> Int? {
   proved require coverage.stands_for(request)
-  claim match result {
-    some(step) => is_stuck(request, step) and can_finish(request, step)
-    none => can_finish(request, request.steps.size)
-  }
+  claim is_first_stuck(request, result)
 
   for step in 0..request.steps.size {
     if not can_count(request, step, coverage) { return step }
