@@ -8,7 +8,7 @@ import ./coverage { Coverage, alike_act_alike, checks_of, has_checks_of }
 import ./filter { can_tell_filter, give_same_outputs, tell_filter }
 import ./pattern { Check }
 import ./request { Progress, Request }
-import ./settings { Comparator, Position, Settings, StateId, comparator_count, state_count }
+import ./settings { Comparator, Settings, StateId, UnitProgress, comparator_count, state_count }
 
 // `entries` says how far the request has got when the unit enters each state that's in use.
 internal fn is_faithful(request: Request, settings: Settings, entries: [Progress]) -> Bool {
@@ -23,9 +23,9 @@ internal fn is_faithful(request: Request, settings: Settings, entries: [Progress
   }
 
   prove every activity: List<Access> {
-    settings.fires_from(Position {}, activity, 0) == request.ends_from(Progress {}, activity, 0)
+    settings.fires_from(UnitProgress {}, activity, 0) == request.ends_from(Progress {}, activity, 0)
   } by {
-    stay_in_step(request, settings, entries, Position {}, activity, 0)
+    stay_in_step(request, settings, entries, UnitProgress {}, activity, 0)
   }
 
   true
@@ -33,7 +33,7 @@ internal fn is_faithful(request: Request, settings: Settings, entries: [Progress
 
 internal spec fn fire_together(request: Request, settings: Settings) -> Bool {
   every activity: List<Access> {
-    settings.fires_from(Position {}, activity, 0) == request.ends_from(Progress {}, activity, 0)
+    settings.fires_from(UnitProgress {}, activity, 0) == request.ends_from(Progress {}, activity, 0)
   }
 }
 

@@ -6,7 +6,7 @@ part proofs/scanner
 import ./action { Action }
 import ./bus { Access, Kind }
 import ./settings {
-  Comparator, ComparatorId, Position, Settings, StateId, comparator_count, state_count,
+  Comparator, ComparatorId, Settings, StateId, UnitProgress, comparator_count, state_count,
 }
 
 type Row = [u32; comparator_count]
@@ -97,29 +97,29 @@ internal inline fn Scanner.passes(self, access: Access) -> Bool {
 }
 
 // Does what Settings.run does.
-internal simd fn Scanner.run(self, edit position: Position, activity: [Access]) -> Int? {
-  claim result == @settings.fires_from(old position, activity, 0)
-  claim if result is none { @settings.position_after(old position, activity) == position }
+internal simd fn Scanner.run(self, edit progress: UnitProgress, activity: [Access]) -> Int? {
+  claim result == @settings.fires_from(old progress, activity, 0)
+  claim if result is none { @settings.progress_after(old progress, activity) == progress }
 
   lanes = @lanes
   var index: Size = 0
   while index < activity.size {
-    invariant gets_to(@settings, old position, activity, index, position)
+    invariant gets_to(@settings, old progress, activity, index, progress)
 
     // Most accesses are ignored, and the state can't change until one isn't.
-    table = @tables[position.state]
+    table = @tables[progress.state]
     var action = Action.ignore
     while index < activity.size {
-      invariant gets_to(@settings, old position, activity, index, position) and action is :ignore
+      invariant gets_to(@settings, old progress, activity, index, progress) and action is :ignore
 
       access = activity[index]
-      proof looks_up_action(self, position.state, access)
+      proof looks_up_action(self, progress.state, access)
       action = table[Int(access.kind)][lanes.outputs(access)]
       index += 1
       if action is not :ignore { break }
     }
 
-    position = @settings.next_position(position, action) else return index - 1
+    progress = @settings.next_progress(progress, action) else return index - 1
   }
 
   none

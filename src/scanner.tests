@@ -36,7 +36,7 @@ test "it moves as the unit's definition does, whatever the registers hold" (seed
   settings = scrambled(edit rng)
   scanner = Scanner(settings)
 
-  var fast = Position {}, plain = Position {}
+  var fast = UnitProgress {}, plain = UnitProgress {}
   for size in 0..30 {
     batch = List.filled_by(size, _ => {
       Access {

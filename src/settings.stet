@@ -215,31 +215,31 @@ internal fn Settings.filter_ends(self) -> Bool { (@registers[filter_register] & 
 internal fn Settings.set_filter_ends(edit self) { @registers[filter_register] = ends_bit }
 
 // The state that the unit is in, and the hits that it has counted there.
-internal data Position { state: StateId = 0, hits: u16 = 0 }
+internal data UnitProgress { state: StateId = 0, hits: u16 = 0 }
 
 // Returns where an action takes the unit, or none if it fires. Every move to a state, even the same
 // one, starts its counter again, which is why states can share a counter.
-internal fn Settings.next_position(self, position: Position, action: Action) -> Position? {
-  state = @state(position.state)
+internal fn Settings.next_progress(self, progress: UnitProgress, action: Action) -> UnitProgress? {
+  state = @state(progress.state)
   match action {
-    :ignore => position
-    :reset => Position {}
-    :recount => Position { state: state.recount }
-    :count if Int(position.hits) + 1 < @hits_needed(position.state) => Position {
-      ..position,
-      hits: position.hits + 1,
+    :ignore => progress
+    :reset => UnitProgress {}
+    :recount => UnitProgress { state: state.recount }
+    :count if Int(progress.hits) + 1 < @hits_needed(progress.state) => UnitProgress {
+      ..progress,
+      hits: progress.hits + 1,
     }
-    :count => if state.fires { none } else { Position { state: state.next } }
+    :count => if state.fires { none } else { UnitProgress { state: state.next } }
   }
 }
 
 // Moves the unit on until it fires, and returns the index of the access that fired it. This is the
 // unit's definition, so it's written to be plain.
-internal fn Settings.run(self, edit position: Position, activity: [Access]) -> Int? {
-  claim result == @fires_from(old position, activity, 0)
+internal fn Settings.run(self, edit progress: UnitProgress, activity: [Access]) -> Int? {
+  claim result == @fires_from(old progress, activity, 0)
 
   for index, access in activity {
-    position = @next_position(position, @action(position.state, access)) else return index
+    progress = @next_progress(progress, @action(progress.state, access)) else return index
   }
 
   none
@@ -247,16 +247,16 @@ internal fn Settings.run(self, edit position: Position, activity: [Access]) -> I
 
 // Returns the position of the access on which a unit with these settings fires, if any.
 pub fn Settings.evaluate(self, activity: [Access]) -> Int? {
-  claim result == @fires_from(Position {}, activity, 0)
+  claim result == @fires_from(UnitProgress {}, activity, 0)
 
-  var position = Position {}
-  @run(edit position, activity)
+  var progress = UnitProgress {}
+  @run(edit progress, activity)
 }
 
-// What `run` returns if it gets to an index with the unit in this position.
+// What `run` returns if it gets to an index with this progress.
 internal spec fn Settings.fires_from(
   self,
-  position: Position,
+  progress: UnitProgress,
   activity: [Access],
   index: Int,
 ) -> Int? {
@@ -264,15 +264,19 @@ internal spec fn Settings.fires_from(
   claim if result is some(trigger) { 0 <= index <= trigger < activity.size }
 
   if not (0 <= index < activity.size) { return none }
-  match @next_position(position, @action(position.state, activity[index])) {
+  match @next_progress(progress, @action(progress.state, activity[index])) {
     some(next) => @fires_from(next, activity, index + 1)
     none => index
   }
 }
 
 // Where some activity takes the unit, or none if it fires on the way.
-internal spec fn Settings.position_after(self, start: Position, activity: [Access]) -> Position? {
+internal spec fn Settings.progress_after(
+  self,
+  start: UnitProgress,
+  activity: [Access],
+) -> UnitProgress? {
   last = activity.last() else return start
-  position = try @position_after(start, activity[..activity.size - 1])
-  @next_position(position, @action(position.state, last))
+  progress = try @progress_after(start, activity[..activity.size - 1])
+  @next_progress(progress, @action(progress.state, last))
 }

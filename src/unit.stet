@@ -5,7 +5,7 @@ part proofs/unit
 import ./buffer { Buffer, are_rising, has_no_gaps }
 import ./bus { Access }
 import ./scanner { Scanner }
-import ./settings { Position, Settings, buffer_size }
+import ./settings { Settings, UnitProgress, buffer_size }
 
 // What the trace buffer holds around the trigger, oldest first.
 pub data Capture { before: List<Access>, trigger: Access, after: List<Access> }
@@ -74,7 +74,7 @@ pub type Unit {
   scanner: Scanner,
   kept_after: u8,
   has_filter: Bool,
-  position: Position = Position {},
+  progress: UnitProgress = UnitProgress {},
   buffer: Buffer = Buffer {},
 
   // Once it has fired, this is the buffer as it would be with no trigger. It never stops, and its
@@ -96,11 +96,11 @@ pub type Unit {
   claim @kept_after == @scanner.settings.kept_after()
   claim are_apart(
     @fired_at,
-    @scanner.settings.fires_from(Position {}, @fed[@fed_before..], 0),
+    @scanner.settings.fires_from(UnitProgress {}, @fed[@fed_before..], 0),
     @fed_before,
   )
   claim if @fired_at is none {
-    @scanner.settings.position_after(Position {}, @fed[@fed_before..]) == @position
+    @scanner.settings.progress_after(UnitProgress {}, @fed[@fed_before..]) == @progress
   }
 
   // With no filter, the buffer has the last of them that came before it stopped.
@@ -152,7 +152,7 @@ pub fn Unit.feed(edit self, activity: [Access]) {
 
   proof carries_on(@scanner.settings, @fed[@fed_before..], activity)
   @fed = proof_only(@fed + activity)
-  if @fired_at is none and @scanner.run(edit @position, activity) is some(index) {
+  if @fired_at is none and @scanner.run(edit @progress, activity) is some(index) {
     @fired_at = @buffer.watched + index
     @history = @buffer
   }
@@ -174,7 +174,7 @@ pub fn Unit.rearm(edit self) {
   claim @fired_at is none and not @has_stopped()
 
   if @history.take() is some(history) { @buffer = history }
-  @position = Position {}
+  @progress = UnitProgress {}
   @fired_at = none
   @fed_before = proof_only(@buffer.watched)
 }

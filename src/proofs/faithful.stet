@@ -63,8 +63,8 @@ proof fn samples_are_enough(
 }
 
 // The unit is in a state that's in use, and hasn't yet had that state's last hit.
-spec fn is_reachable(settings: Settings, entries: [Progress], position: Position) -> Bool {
-  position.state < entries.size and position.hits < settings.hits_needed(position.state)
+spec fn is_reachable(settings: Settings, entries: [Progress], progress: UnitProgress) -> Bool {
+  progress.state < entries.size and progress.hits < settings.hits_needed(progress.state)
 }
 
 // The request is as far on as it was when the state was entered, plus the hits since.
@@ -72,26 +72,26 @@ proof fn stay_in_step(
   request: Request,
   settings: Settings,
   entries: [Progress],
-  position: Position,
+  progress: UnitProgress,
   activity: [Access],
   index: Int,
 ) {
-  require all_states_agree(request, settings, entries), is_reachable(settings, entries, position)
+  require all_states_agree(request, settings, entries), is_reachable(settings, entries, progress)
   require every access: Access { acts_alike(request, settings, entries, access) }
-  require entries[position.state].hits + position.hits < 1 << 32
+  require entries[progress.state].hits + progress.hits < 1 << 32
   decreases activity.size - index
-  claim settings.fires_from(position, activity, index) == request.ends_from(
+  claim settings.fires_from(progress, activity, index) == request.ends_from(
     Progress {
-      step: entries[position.state].step,
-      hits: entries[position.state].hits + position.hits,
+      step: entries[progress.state].step,
+      hits: entries[progress.state].hits + progress.hits,
     },
     activity,
     index,
   )
 
   if 0 <= index < activity.size {
-    action = settings.action(position.state, activity[index])
-    if settings.next_position(position, action) is some(next) {
+    action = settings.action(progress.state, activity[index])
+    if settings.next_progress(progress, action) is some(next) {
       stay_in_step(request, settings, entries, next, activity, index + 1)
     }
   }

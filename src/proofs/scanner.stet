@@ -20,15 +20,15 @@ proof fn compares_alike(scanner: Scanner, access: Access) {
   }
 }
 
-// From the start, the unit's definition comes to the access at this index in this position.
+// From the start, the unit's definition comes to the access at this index with this progress.
 spec fn gets_to(
   settings: Settings,
-  start: Position,
+  start: UnitProgress,
   activity: [Access],
   index: Int,
-  position: Position,
+  progress: UnitProgress,
 ) -> Bool {
   0 <= index <= activity.size
-    and settings.position_after(start, activity[..index]) == position
-    and settings.fires_from(position, activity, index) == settings.fires_from(start, activity, 0)
+    and settings.progress_after(start, activity[..index]) == progress
+    and settings.fires_from(progress, activity, index) == settings.fires_from(start, activity, 0)
 }

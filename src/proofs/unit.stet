@@ -4,19 +4,19 @@ part of unit
 
 // A unit that has fired stays so, and one that hasn't takes up the next batch where it left off.
 proof fn carries_on(settings: Settings, earlier: [Access], batch: [Access]) {
-  spec whole = settings.fires_from(Position {}, earlier + batch, 0)
+  spec whole = settings.fires_from(UnitProgress {}, earlier + batch, 0)
 
-  claim if settings.fires_from(Position {}, earlier, 0) is some(trigger) { whole == trigger }
-  claim if settings.position_after(Position {}, earlier) is some(position) {
-    settings.position_after(Position {}, earlier + batch)
-        == settings.position_after(position, batch)
-      and are_apart(whole, settings.fires_from(position, batch, 0), earlier.size)
+  claim if settings.fires_from(UnitProgress {}, earlier, 0) is some(trigger) { whole == trigger }
+  claim if settings.progress_after(UnitProgress {}, earlier) is some(progress) {
+    settings.progress_after(UnitProgress {}, earlier + batch)
+        == settings.progress_after(progress, batch)
+      and are_apart(whole, settings.fires_from(progress, batch, 0), earlier.size)
   }
 
-  stays_fired(settings, Position {}, earlier, batch, 0)
-  if settings.position_after(Position {}, earlier) is some(position) {
+  stays_fired(settings, UnitProgress {}, earlier, batch, 0)
+  if settings.progress_after(UnitProgress {}, earlier) is some(progress) {
     skips_ahead(settings, earlier, batch)
-    fires_later(settings, position, earlier, batch, 0)
+    fires_later(settings, progress, earlier, batch, 0)
   }
 }
 
@@ -29,27 +29,27 @@ spec fn are_apart(later: Int?, sooner: Int?, gap: Int) -> Bool {
 
 proof fn stays_fired(
   settings: Settings,
-  position: Position,
+  progress: UnitProgress,
   earlier: [Access],
   batch: [Access],
   index: Int,
 ) {
   decreases earlier.size - index
-  claim if settings.fires_from(position, earlier, index) is some(trigger) {
-    settings.fires_from(position, earlier + batch, index) == trigger
+  claim if settings.fires_from(progress, earlier, index) is some(trigger) {
+    settings.fires_from(progress, earlier + batch, index) == trigger
   }
 
   if 0 <= index < earlier.size
-      and settings.next_position(position, settings.action(position.state, earlier[index]))
+      and settings.next_progress(progress, settings.action(progress.state, earlier[index]))
         is some(next) {
     stays_fired(settings, next, earlier, batch, index + 1)
   }
 }
 
 proof fn skips_ahead(settings: Settings, earlier: [Access], batch: [Access]) {
-  claim if settings.position_after(Position {}, earlier) is some(position) {
-    settings.fires_from(Position {}, earlier + batch, 0)
-      == settings.fires_from(position, earlier + batch, earlier.size)
+  claim if settings.progress_after(UnitProgress {}, earlier) is some(progress) {
+    settings.fires_from(UnitProgress {}, earlier + batch, 0)
+      == settings.fires_from(progress, earlier + batch, earlier.size)
   }
 
   if earlier.last() is some(last) {
@@ -59,7 +59,7 @@ proof fn skips_ahead(settings: Settings, earlier: [Access], batch: [Access]) {
 
 proof fn fires_later(
   settings: Settings,
-  position: Position,
+  progress: UnitProgress,
   earlier: [Access],
   batch: [Access],
   index: Int,
@@ -67,13 +67,13 @@ proof fn fires_later(
   require index >= 0
   decreases batch.size - index
   claim are_apart(
-    settings.fires_from(position, earlier + batch, earlier.size + index),
-    settings.fires_from(position, batch, index),
+    settings.fires_from(progress, earlier + batch, earlier.size + index),
+    settings.fires_from(progress, batch, index),
     earlier.size,
   )
 
   if index < batch.size
-      and settings.next_position(position, settings.action(position.state, batch[index]))
+      and settings.next_progress(progress, settings.action(progress.state, batch[index]))
         is some(next) {
     fires_later(settings, next, earlier, batch, index + 1)
   }

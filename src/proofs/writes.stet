@@ -31,7 +31,7 @@ pub proof fn fires_as_listed(settings: Settings, writes: [Write], activity: [Acc
   require settings.is_held_after(writes)
   claim settings.evaluate(activity) == fires_on(writes, activity)
 
-  moves_as_listed(settings, writes, Position {}, activity, 0)
+  moves_as_listed(settings, writes, UnitProgress {}, activity, 0)
 }
 
 pub proof fn filters_as_listed(settings: Settings, writes: [Write], access: Access) {
@@ -45,25 +45,25 @@ pub proof fn filters_as_listed(settings: Settings, writes: [Write], access: Acce
 proof fn moves_as_listed(
   settings: Settings,
   writes: [Write],
-  position: Position,
+  progress: UnitProgress,
   activity: [Access],
   index: Int,
 ) {
   require settings.is_held_after(writes)
   decreases activity.size - index
-  claim settings.fires_from(position, activity, index)
-    == fires_on_rest(writes, position.state, position.hits, activity, index)
+  claim settings.fires_from(progress, activity, index)
+    == fires_on_rest(writes, progress.state, progress.hits, activity, index)
 
   if 0 <= index < activity.size {
-    acts_as_listed(settings, writes, position.state, activity[index])
-    word = held(writes, 0x020 + 4 * position.state)
-    prove word == settings.registers[state_bank + position.state]
+    acts_as_listed(settings, writes, progress.state, activity[index])
+    word = held(writes, 0x020 + 4 * progress.state)
+    prove word == settings.registers[state_bank + progress.state]
     prove ((word & counted_bit) == 0) == (((word >> 9) & 1) == 0) by bits
     prove ((word & fire_bit) == 0) == (((word >> 12) & 1) == 0) by bits
     prove held(writes, 0x010) == settings.registers[counter_bank]
     prove held(writes, 0x014) == settings.registers[counter_bank + 1]
-    action = settings.action(position.state, activity[index])
-    if settings.next_position(position, action) is some(next) {
+    action = settings.action(progress.state, activity[index])
+    if settings.next_progress(progress, action) is some(next) {
       moves_as_listed(settings, writes, next, activity, index + 1)
     }
   }
