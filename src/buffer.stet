@@ -6,10 +6,16 @@ import ./bus { Access }
 import ./scanner { Scanner }
 import ./settings { Settings, buffer_size }
 
+// There are two ways to record, for speed. With no filter, the buffer copies the end of each batch
+// without looking at the rest. With one, it has to test every access, and note its position.
+internal type Recording = all | passing
+
 internal data Buffer {
+  // It's worked out from the settings just once, since that reads every SKIP register.
+  recording: Recording,
   accesses: List<Access> = [],
 
-  // Where each of those came in the night. With no filter there are no gaps, so this stays empty.
+  // Where each of those came in the night. This stays empty if it records them all.
   positions: List<Int> = [],
 
   // How many of the night's accesses have gone by, recorded or not. It stops when the buffer does.
@@ -19,8 +25,35 @@ internal data Buffer {
   followed: Int = 0,
 }
 
-// Records a batch with no filter. `fired_at` may be in this batch.
-internal fn Buffer.record_all(edit self, activity: [Access], fired_at: Int?, kept_after: u8) {
+internal fn Buffer.new(settings: Settings) -> Buffer {
+  claim result.has_recorded([], none, settings)
+
+  Buffer { recording: if settings.has_filter() { :passing } else { :all } }
+}
+
+// Records a batch, which is the end of the night so far. `fired_at` may be in this batch.
+internal inline fn Buffer.record(
+  edit self,
+  activity: [Access],
+  fired_at: Int?,
+  scanner: Scanner,
+  night: ProofOnly<List<Access>>,
+) {
+  spec start = night.size - activity.size
+  spec fired_before = if fired_at is some(trigger) and trigger < start { fired_at } else { none }
+
+  proved require start >= 0 and night[start..] == activity
+  proved require if fired_at is some(trigger) { 0 <= trigger < night.size }
+  proved require @has_recorded(night[..start], fired_before, scanner.settings)
+  claim @has_recorded(night, fired_at, scanner.settings)
+
+  match @recording {
+    :all => @record_all(activity, fired_at, scanner.settings.kept_after())
+    :passing => @record_passing(activity, fired_at, scanner, night)
+  }
+}
+
+fn Buffer.record_all(edit self, activity: [Access], fired_at: Int?, kept_after: u8) {
   kept = if fired_at is some(trigger) {
     activity.first_items(trigger + 1 + kept_after - @watched)
   } else {
@@ -34,7 +67,7 @@ internal fn Buffer.record_all(edit self, activity: [Access], fired_at: Int?, kep
 }
 
 // Records the trigger, and the batch's accesses that pass the filter.
-internal simd fn Buffer.record_passing(
+simd fn Buffer.record_passing(
   edit self,
   activity: [Access],
   fired_at: Int?,
@@ -89,8 +122,10 @@ fn drop_oldest<T>(edit items: List<T>) {
 
 // Where each of the accesses came in the night, with a filter or without.
 internal fn Buffer.all_positions(self) -> List<Int> {
-  if not @positions.is_empty() { return @positions }
-  List.filled_by(@accesses.size, index => @watched - @accesses.size + index)
+  match @recording {
+    :all => List.filled_by(@accesses.size, index => @watched - @accesses.size + index)
+    :passing => @positions
+  }
 }
 
 // Where the trigger is among the accesses, once there has been one.

@@ -2,7 +2,7 @@
 
 part proofs/unit
 
-import ./buffer { Buffer, are_rising, has_no_gaps }
+import ./buffer { Buffer, are_rising, recordings_agree }
 import ./bus { Access }
 import ./scanner { Scanner }
 import ./settings { Settings, UnitProgress, buffer_size }
@@ -72,10 +72,8 @@ pub spec fn Capture.is_around(self, night: [Access], position: Int, wanted_after
 
 pub type Unit {
   scanner: Scanner,
-  kept_after: u8,
-  has_filter: Bool,
   progress: UnitProgress = UnitProgress {},
-  buffer: Buffer = Buffer {},
+  buffer: Buffer,
 
   // Once it has fired, this is the buffer as it would be with no trigger. It never stops, and its
   // filter never ends, so a capture that reaches back past a re-arm has nothing missing or extra.
@@ -93,7 +91,6 @@ pub type Unit {
 }
   // It's where the unit's definition would be, after the rest of them in one batch.
   claim 0 <= @fed_before <= @fed.size
-  claim @kept_after == @scanner.settings.kept_after()
   claim are_apart(
     @fired_at,
     @scanner.settings.fires_from(UnitProgress {}, @fed[@fed_before..], 0),
@@ -103,28 +100,10 @@ pub type Unit {
     @scanner.settings.progress_after(UnitProgress {}, @fed[@fed_before..]) == @progress
   }
 
-  // With no filter, the buffer has the last of them that came before it stopped.
-  claim @has_filter == @scanner.settings.has_filter()
-  claim if not @has_filter { @buffer.has_last_of(@fed, @fired_at, @kept_after) }
-
-  // With one, it has the last of those that are wanted.
-  claim if @has_filter {
-    @buffer.has_passing(@fed, @fired_at, @scanner.settings)
-      and @buffer.has_reached(@fed.size, @fired_at, @scanner.settings)
-      and @buffer.accesses.size <= buffer_size
-  }
-
-  // The history has the last of them that pass, right up to now.
+  // The buffer has recorded them with the trigger, and the history as if there were none.
+  claim @buffer.has_recorded(@fed, @fired_at, @scanner.settings)
   claim (@history is none) == (@fired_at is none)
-  claim if @history is some(history) {
-    if @has_filter {
-      history.has_passing(@fed, none, @scanner.settings)
-        and history.watched == @fed.size
-        and history.accesses.size <= buffer_size
-    } else {
-      history.has_last_of(@fed, none, @kept_after)
-    }
-  }
+  claim if @history is some(history) { history.has_recorded(@fed, none, @scanner.settings) }
 
 pub spec fn Unit.settings(self) -> Settings { @scanner.settings }
 
@@ -138,11 +117,7 @@ pub spec fn Unit.armed_at(self) -> Int { @fed_before }
 pub fn Unit.new(settings: Settings) -> Unit {
   claim result.settings() == settings and result.night() == [] and result.armed_at() == 0
 
-  Unit {
-    scanner: Scanner(settings),
-    kept_after: settings.kept_after(),
-    has_filter: settings.has_filter(),
-  }
+  Unit { scanner: Scanner(settings), buffer: Buffer(settings) }
 }
 
 // A unit fires once each time that it's armed, and its capture doesn't change after it has stopped.
@@ -157,13 +132,8 @@ pub fn Unit.feed(edit self, activity: [Access]) {
     @history = @buffer
   }
 
-  if @has_filter {
-    @buffer.record_passing(activity, @fired_at, @scanner, @fed)
-    if edit @history is some(history) { history.record_passing(activity, none, @scanner, @fed) }
-  } else {
-    @buffer.record_all(activity, @fired_at, @kept_after)
-    if edit @history is some(history) { history.record_all(activity, none, @kept_after) }
-  }
+  @buffer.record(activity, @fired_at, @scanner, @fed)
+  if edit @history is some(history) { history.record(activity, none, @scanner, @fed) }
 }
 
 // Forgets any trigger and capture, and starts the request over with the next access that's fed.
@@ -181,12 +151,14 @@ pub fn Unit.rearm(edit self) {
 
 // Whether it has fired, and recorded all that it was asked to keep after that.
 pub fn Unit.has_stopped(self) -> Bool {
-  claim result == (@capture_positions() is some(positions) and positions.after.size == @kept_after)
+  claim result
+    == (@capture_positions() is some(positions)
+      and positions.after.size == @settings().kept_after())
   claim if not @settings().has_filter() {
     result == (@fired_at is some(trigger) and trigger + @settings().kept_after() < @night().size)
   }
 
-  @fired_at is not none and @buffer.followed == @kept_after
+  @fired_at is not none and @buffer.followed == @scanner.settings.kept_after()
 }
 
 // Returns none until the unit fires. Between then and when it stops, `after` is still growing.
@@ -225,7 +197,7 @@ pub fn Unit.capture_positions(self) -> Positions? {
   trigger = try @fired_at
   positions = @buffer.all_positions()
   index = @buffer.trigger_index()
-  proof if not @has_filter { has_no_gaps(@buffer, positions, @fed, trigger, settings) }
+  proof recordings_agree(@buffer, positions, @fed, trigger, settings)
   split = Positions { before: positions[..index], trigger, after: positions[index + 1..] }
   proof splits_at_trigger(Buffer { ..@buffer, positions }, split, @fed, settings)
   split

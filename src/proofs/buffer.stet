@@ -2,8 +2,24 @@
 
 part of buffer
 
+// It holds the last that are wanted of the night's accesses, up to where it stopped.
+internal spec fn Buffer.has_recorded(
+  self,
+  night: [Access],
+  fired_at: Int?,
+  settings: Settings,
+) -> Bool {
+  match @recording {
+    :all => not settings.has_filter() and @has_last_of(night, fired_at, settings.kept_after())
+    :passing => settings.has_filter()
+      and @has_passing(night, fired_at, settings)
+      and @has_reached(night.size, fired_at, settings)
+      and @accesses.size <= buffer_size
+  }
+}
+
 // What it holds after a night with no filter.
-internal spec fn Buffer.has_last_of(self, night: [Access], fired_at: Int?, kept_after: u8) -> Bool {
+spec fn Buffer.has_last_of(self, night: [Access], fired_at: Int?, kept_after: u8) -> Bool {
   @watched == min((fired_at else night.size) + 1 + kept_after, night.size)
     and 0 <= @watched <= night.size
     and @accesses == night[max(0, @watched - buffer_size)..@watched]
@@ -98,20 +114,20 @@ proof fn recording_keeps(
   claim after.has_passing(night, fired_at, settings)
 }
 
-// With no filter every access is wanted, so the last of them are the last that are wanted.
-internal proof fn has_no_gaps(
+// With no filter every access is wanted, so the last of them are the last that are wanted. Once
+// it's given its positions, a buffer that records all is then just like one that records what
+// passes.
+internal proof fn recordings_agree(
   buffer: Buffer,
   positions: List<Int>,
   night: [Access],
   trigger: Int,
   settings: Settings,
 ) {
-  spec start = buffer.watched - buffer.accesses.size
   spec numbered = Buffer { ..buffer, positions }
 
-  require buffer.has_last_of(night, trigger, settings.kept_after()), 0 <= trigger < night.size
-  require not settings.has_filter(), positions.size == buffer.accesses.size
-  require every i in 0..positions.size { positions[i] == start + i }
+  require buffer.has_recorded(night, trigger, settings), 0 <= trigger < night.size
+  require positions == buffer.all_positions()
 
   claim numbered.has_passing(night, trigger, settings)
   claim numbered.has_reached(night.size, trigger, settings)
