@@ -152,41 +152,39 @@ pub fn load_cut_short(settings: Settings, count: Size) -> Settings {
   loaded
 }
 
+// Where a unit fired, what it captured, and the capture's positions.
+pub type Outcome = (Int?, Capture?, Positions?)
+
+// There's a capture just when there's a trigger, and it has the accesses nearest to that which pass
+// the request's filter. `unfiltered_is_around` in src/unit.stet says what that means with no
+// filter.
+pub spec fn has_right_capture(outcome: Outcome, request: Request, night: [Access]) -> Bool {
+  match outcome {
+    (some(trigger), some(capture), some(positions)) => positions.trigger == trigger
+      and capture.is_at(positions, night)
+      and positions.are_nearest(
+        night,
+        request.wanted_after(),
+        request.wants_filter_to_end(),
+        access => request.passes(access),
+      )
+    (none, none, none) => true
+    else => false
+  }
+}
+
 // The crew's whole night: they compile a request, load a unit from its writes, and feed it batches
-// of these sizes and then the rest. Returns where it fired, what it captured, and its positions.
-pub fn watch(
-  request: Request,
-  night: List<Access>,
-  sizes: List<Size>,
-) -> (Int?, Capture?, Positions?) {
+// of these sizes and then the rest.
+pub fn watch(request: Request, night: List<Access>, sizes: List<Size>) -> Outcome {
   claim never fails BadWrite(_)
   claim if succeeds { result.0 == request.evaluate(night) }
-  claim if succeeds {
-    match result.0 {
-      some(trigger) => result.1 is some(capture)
-        and result.2 is some(positions)
-        and positions.trigger == trigger
-        and capture.is_at(positions, night)
-        and positions.are_nearest(
-          night,
-          request.wanted_after(),
-          request.wants_filter_to_end(),
-          access => request.passes(access),
-        )
-        and (request.is_filtered() or capture.is_around(night, trigger, request.wanted_after()))
-      none => result.1 is none and result.2 is none
-    }
-  }
+  claim if succeeds { has_right_capture(result, request, night) }
 
   run_loaded(compile(request), night, sizes)
 }
 
 // Once there are settings, nothing can crash or hang, and so lose the night.
-pub fn run_loaded(
-  settings: Settings,
-  night: List<Access>,
-  sizes: List<Size>,
-) -> (Int?, Capture?, Positions?) {
+pub fn run_loaded(settings: Settings, night: List<Access>, sizes: List<Size>) -> Outcome {
   claim never panics
   claim terminates
 
@@ -199,14 +197,14 @@ pub fn run_loaded(
 pub type Call = feed(Size) | rearm
 
 // A night on which the crew makes any calls at all, re-arms for the last time when they've fed
-// `armed_at` accesses, and feeds the rest in batches of these sizes. Returns what `watch` does.
+// `armed_at` accesses, and feeds the rest in batches of these sizes.
 pub fn watch_again(
   request: Request,
   night: List<Access>,
   earlier: List<Call>,
   armed_at: Size,
   sizes: List<Size>,
-) -> (Int?, Capture?, Positions?) {
+) -> Outcome {
   require armed_at <= night.size
   claim never fails BadWrite(_)
 
@@ -224,22 +222,7 @@ pub fn watch_again(
   }
 
   // The capture is drawn from the whole night, just as if the unit had never fired before.
-  claim if succeeds {
-    match result.0 {
-      some(trigger) => result.1 is some(capture)
-        and result.2 is some(positions)
-        and positions.trigger == trigger
-        and capture.is_at(positions, night)
-        and positions.are_nearest(
-          night,
-          request.wanted_after(),
-          request.wants_filter_to_end(),
-          access => request.passes(access),
-        )
-        and (request.is_filtered() or capture.is_around(night, trigger, request.wanted_after()))
-      none => result.1 is none and result.2 is none
-    }
-  }
+  claim if succeeds { has_right_capture(result, request, night) }
 
   run_rearmed(compile(request), night, earlier, armed_at, sizes)
 }
@@ -251,7 +234,7 @@ pub fn run_rearmed(
   earlier: List<Call>,
   armed_at: Size,
   sizes: List<Size>,
-) -> (Int?, Capture?, Positions?) {
+) -> Outcome {
   require armed_at <= night.size
   claim never panics
   claim terminates

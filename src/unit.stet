@@ -70,6 +70,25 @@ pub spec fn Capture.is_around(self, night: [Access], position: Int, wanted_after
     and @before == night[max(0, position + 1 + @after.size - 256)..position]
 }
 
+// `is_around` adds nothing to `are_nearest` and `is_at`. It's what they come to if every access
+// passes, and the capture is then full just when the night has gone on long enough.
+pub proof fn unfiltered_is_around(
+  capture: Capture,
+  positions: Positions,
+  night: [Access],
+  wanted_after: u8,
+  filter_ends: Bool,
+) {
+  require positions.are_nearest(night, wanted_after, filter_ends, _ => true)
+  require capture.is_at(positions, night)
+  claim capture.is_around(night, positions.trigger, wanted_after)
+  claim (positions.after.size == wanted_after) == (positions.trigger + wanted_after < night.size)
+
+  (before, trigger, after) = (positions.before, positions.trigger, positions.after)
+  have_no_gaps(before, before.first() else trigger, trigger)
+  have_no_gaps(after, trigger + 1, (after.last() else trigger) + 1)
+}
+
 pub type Unit {
   scanner: Scanner,
   progress: UnitProgress = UnitProgress {},
@@ -154,9 +173,6 @@ pub fn Unit.has_stopped(self) -> Bool {
   claim result
     == (@capture_positions() is some(positions)
       and positions.after.size == @settings().kept_after())
-  claim if not @settings().has_filter() {
-    result == (@fired_at is some(trigger) and trigger + @settings().kept_after() < @night().size)
-  }
 
   @fired_at is not none and @buffer.followed == @scanner.settings.kept_after()
 }
@@ -167,10 +183,6 @@ pub fn Unit.capture(self) -> Capture? {
   claim (result is none) == (@fired_at is none)
   claim if result is some(capture) {
     @capture_positions() is some(positions) and capture.is_at(positions, @night())
-  }
-
-  claim if not @settings().has_filter() and @fired_at is some(trigger) {
-    result is some(capture) and capture.is_around(@night(), trigger, @settings().kept_after())
   }
 
   if @fired_at is none { return none }

@@ -95,3 +95,19 @@ proof fn splits_at_trigger(buffer: Buffer, split: Positions, night: [Access], se
     access => settings.passes(access),
   )
 }
+
+// Rising positions that miss none of a range go up by one.
+proof fn have_no_gaps(positions: [Int], start: Int, end: Int) {
+  require start <= end, are_rising(positions)
+  require every position in positions { start <= position < end }
+  require every position in start..end { positions.has(position) }
+  decreases positions.size
+  claim positions.size == end - start
+  claim every i in 0..positions.size { positions[i] == start + i }
+
+  if start < end {
+    prove positions.has(end - 1)
+    prove positions.last() == end - 1
+    have_no_gaps(positions[..positions.size - 1], start, end - 1)
+  }
+}
