@@ -5,6 +5,7 @@ import ./drawn { Cells }
 import ./letters { letter, on }
 import ./pattern { Pattern }
 import ./request { Step }
+import ./requests { sequence, step_of, with_filter }
 
 fn needed(step: Step) -> Int { comparators_for(Request(step)).size }
 
@@ -92,27 +93,6 @@ fn Dice.list(edit self) -> List<Pattern> {
   }
 }
 
-fn step_of(hits: [Pattern], recounts: [Pattern] = [], resets: [Pattern] = []) -> Step {
-  var step = Step.on(hits[0])
-  for pattern in hits[1..] { step = step.or_on(pattern) }
-  for pattern in recounts { step = step.recount_on(pattern) }
-  for pattern in resets { step = step.reset_on(pattern) }
-  step
-}
-
-fn trigger_of(steps: [Step], resets: [Pattern]) -> Request {
-  var request = Request(steps[0])
-  for step in steps[1..] { request = request.then(step) }
-  for pattern in resets { request = request.reset_on(pattern) }
-  request
-}
-
-fn filtered(take request: Request, record_only: [Pattern], leave_out: [Pattern]) -> Request {
-  for pattern in record_only { request = request.record_only(pattern) }
-  for pattern in leave_out { request = request.leave_out(pattern) }
-  request
-}
-
 // One of the lists, forward or backward, or else no pattern.
 fn Dice.perhaps(edit self, lists: [List<Pattern>]) -> List<Pattern> {
   list = lists[@rng.below(lists.size)]
@@ -126,7 +106,7 @@ fn Dice.perhaps(edit self, lists: [List<Pattern>]) -> List<Pattern> {
 // Each list but the last is a step's hits, and any of them may come again anywhere.
 fn Dice.trigger(edit self, lists: [List<Pattern>]) -> Request {
   steps = lists[..lists.size - 1].map(hits => step_of(hits, @perhaps(lists), @perhaps(lists)))
-  trigger_of(steps, @perhaps(lists))
+  sequence(steps, @perhaps(lists))
 }
 
 fn Dice.lists(edit self) -> List<List<Pattern>> { List.filled_by(2 + @rng.below(3), _ => @list()) }
@@ -138,7 +118,7 @@ test "a request takes no more than its different lists of patterns do alone" (se
     trigger = dice.trigger(lists)
     alone = lists.sum(list => needed(step_of(list)))
     expect comparators_for(trigger).size <= alone
-    expect comparators_for(filtered(trigger, dice.perhaps(lists), dice.perhaps(lists))).size
+    expect comparators_for(with_filter(trigger, dice.perhaps(lists), dice.perhaps(lists))).size
       <= alone
   }
 }
@@ -155,13 +135,13 @@ test "a trigger takes no more than its steps do apart, each with the request's r
       steps.push(step_of(dice.list(), dice.perhaps(lists), dice.perhaps(lists)))
     }
 
-    trigger = trigger_of(steps, resets)
-    apart = steps.sum(step => comparators_for(trigger_of([step], resets)).size)
+    trigger = sequence(steps, resets)
+    apart = steps.sum(step => comparators_for(sequence([step], resets)).size)
     expect comparators_for(trigger).size <= apart
 
     // A filter doesn't undo that.
     recorded = dice.list()
-    expect comparators_for(filtered(trigger, recorded, [])).size
+    expect comparators_for(with_filter(trigger, recorded, [])).size
       <= comparators_for(trigger).size + needed(step_of(recorded))
   }
 }
@@ -191,7 +171,7 @@ test "patterns that match nothing change no comparator, wherever they are" (seed
 // Has one of these seven lists in each sort of place.
 fn request_of(lists: [List<Pattern>]) -> Request {
   steps = [step_of(lists[0]), step_of(lists[1], lists[2], lists[3])]
-  filtered(trigger_of(steps, lists[4]), lists[5], lists[6])
+  with_filter(sequence(steps, lists[4]), lists[5], lists[6])
 }
 
 // Whether, of these accesses, those with the same kind and outputs all pass or are all left out.
@@ -209,11 +189,11 @@ fn add_filter(seed: u64) -> Bool {
   var cells = Cells(seed)
   lists = List.filled_by(5, _ => List.filled_by(cells.rng.below(3), _ => cells.pattern(1)))
   steps = lists[..3].map(recounts => step_of([cells.pattern(2)], recounts))
-  trigger = trigger_of(steps, [])
+  trigger = sequence(steps)
   comparators = comparators_for(trigger)
   if comparators.size > 8 { return false }
 
-  request = filtered(trigger, lists[3], lists[4])
+  request = with_filter(trigger, lists[3], lists[4])
   accesses = cells.every_sort_of_access()
   is_told = tell_among(accesses, comparators, request)
   if is_told { expect comparators_for(request).size <= comparators.size }

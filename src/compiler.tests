@@ -2,12 +2,7 @@ import ./bus { Access, all_bits }
 import ./letters { activity, letter, on }
 import ./pattern { Pattern }
 import ./request { Step }
-
-fn sequence(steps: [Step]) -> Request {
-  var request = Request(steps[0])
-  for step in steps[1..] { request = request.then(step) }
-  request
-}
+import ./requests { sequence }
 
 test "capture after this happens three times" {
   expect compile(Request(on('a').times(3))).listing() == """

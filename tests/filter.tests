@@ -1,6 +1,7 @@
 // Requests that choose which accesses the buffer records.
 
 import tracetrigger { Access, Pattern, Positions, Refusal, Request, Settings, Step, Unit, compile }
+import /src/requests { step_of, with_filter }
 import ./mount {
   command, comparators_in, fed, fetch, from_to, on_command, one_after_command, read_of, servo_night,
   status, three_bad_readings, torque, write_to,
@@ -134,14 +135,11 @@ fn spread(first: u32, last: u32) -> List<u32> {
 }
 
 fn on_writes_to(addresses: [u32]) -> Request {
-  var step = Step.on(Pattern.writes().at(addresses[0]))
-  for address in addresses[1..] { step = step.or_on(Pattern.writes().at(address)) }
-  Request.new(step)
+  Request.new(step_of(addresses.map(address => Pattern.writes().at(address))))
 }
 
-fn recording_reads(take request: Request, addresses: [u32]) -> Request {
-  for address in addresses { request = request.record_only(Pattern.reads().at(address)) }
-  request
+fn recording_reads(request: Request, addresses: [u32]) -> Request {
+  with_filter(request, addresses.map(address => Pattern.reads().at(address)), [])
 }
 
 test "the filter shares the trigger's comparators, and a refusal gives the count without it" {

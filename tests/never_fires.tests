@@ -1,13 +1,7 @@
 // Requests that can never fire, each beside one that's nearly the same and can.
 
 import tracetrigger { Access, Pattern, Refusal, Request, Step, compile }
-
-const command: u32 = 0x4000_0000
-const status: u32 = 0x4000_0104
-
-fn read_of(address: u32, value: u32 = 0) -> Access { Access { kind: :read, address, value } }
-
-fn write_to(address: u32, value: u32 = 0) -> Access { Access { kind: :write, address, value } }
+import ./mount { command, on_command, read_of, status, write_to }
 
 fn commands(values: [u32]) -> List<Access> { values.map(value => write_to(command, value)) }
 
@@ -21,7 +15,7 @@ test "one pattern can't be at two addresses, but alternatives can" {
 
 test "a recount on every reading leaves no bad one to count" {
   reading = Pattern.reads().at(status)
-  start = Request.new(Step.on(Pattern.writes().at(command)))
+  start = Request.new(on_command())
   three_bad = Step.on(reading.with_bits(4, mask: 4)).times(3)
   expect compile(start.then(three_bad.recount_on(reading))) fails :never_fires(2)
 
@@ -54,7 +48,7 @@ test "a range of values can rule out a bit" {
 }
 
 test "a request's reset covers every step, and a step's reset only that step" {
-  (first, later) = (Step.on(Pattern.reads().at(status)), Step.on(Pattern.writes().at(command)))
+  (first, later) = (Step.on(Pattern.reads().at(status)), on_command())
   reset = Pattern.writes().in_range(0x4000_0000, 0x4000_00ff)
   stuck = Request.new(first).then(later).then(later).reset_on(reset)
   expect compile(stuck) fails :never_fires(2)

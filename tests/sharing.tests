@@ -4,6 +4,7 @@
 import random { Rng }
 import tracetrigger { Access, Pattern, Positions, Request, Settings, Step, compile }
 import /src/compiler { place }
+import /src/requests { sequence, step_of, with_filter }
 import ./mount { comparators_in, fed, read_of, write_to }
 
 // Something that one comparator can watch.
@@ -52,20 +53,13 @@ fn any_step(edit rng: Rng, things: [Thing]) -> Step {
   step
 }
 
-fn sequence(steps: [Step], resets: [Pattern]) -> Request {
-  var request = Request.new(steps[0])
-  for step in steps[1..] { request = request.then(step) }
-  for reset in resets { request = request.reset_on(reset) }
-  request
-}
-
 test "eight steps take one comparator at most for each thing that they watch" (seed: u64) {
   var rng = random.new(seed)
   base = u32.wrap(rng.next())
   things = List.filled_by(1 + rng.below(8), _ => any_thing(edit rng, base))
   counts = [1, 1 + rng.below(65_536), 1 + rng.below(65_536)]
   steps = List.filled_by(8, _ => any_step(edit rng, things).times(u32(counts[rng.below(3)])))
-  expect comparators_in(place(sequence(steps, [])).settings) <= things.size
+  expect comparators_in(place(sequence(steps)).settings) <= things.size
 }
 
 // Counts them even if there are too many.
@@ -106,12 +100,6 @@ fn any_list(edit rng: Rng, base: u32, accesses: Pattern) -> List<Pattern> {
   words.map(word => if is_of_values { accesses.with_value(word) } else { accesses.at(word) })
 }
 
-fn on_any(hits: [Pattern]) -> Step {
-  var step = Step.on(hits[0])
-  for hit in hits[1..] { step = step.or_on(hit) }
-  step
-}
-
 test "lists that take one comparator each take no more together, wherever they're used" (
   seed: u64,
 ) {
@@ -125,7 +113,7 @@ test "lists that take one comparator each take no more together, wherever they'r
   }
 
   for _ in 0..1 + rng.below(8) {
-    var step = on_any(any_list(edit rng, base, Pattern.writes()))
+    var step = step_of(any_list(edit rng, base, Pattern.writes()))
     lists += 1
 
     // A step may have a second list of hits, for other kinds, and lists that recount and reset.
@@ -160,9 +148,9 @@ test "a request takes no more comparators than its steps and its resets do alone
     parts.push(patterns)
   }
 
-  together = sequence(parts[1..].map(part => on_any(part)), parts[0])
+  together = sequence(parts[1..].map(part => step_of(part)), parts[0])
   expect comparators_needed(together)
-    <= parts.sum(part => comparators_needed(Request.new(on_any(part))))
+    <= parts.sum(part => comparators_needed(Request.new(step_of(part))))
 }
 
 // Strides of 0x1000 and 0x1000_0000 are among these, and between them they use all 32 bits.
@@ -170,7 +158,7 @@ test "the same register of sixteen boards takes one comparator, however far apar
   stride = u32(1) << each(0..=28)
   first = each(u32(0x4000_0010), 0x10) & ~(15 * stride)
   registers = List.filled_by(16, board => Pattern.writes().at(first + stride * u32(board)))
-  expect comparators_in(compile(Request.new(on_any(registers)))) == 1
+  expect comparators_in(compile(Request.new(step_of(registers)))) == 1
 }
 
 test "two addresses, or two values, that differ in any one bit take one comparator" {
@@ -180,7 +168,7 @@ test "two addresses, or two values, that differ in any one bit take one comparat
     words.map(word => Pattern.writes().with_value(word)),
   )
 
-  expect comparators_in(compile(Request.new(on_any(hits)))) == 1
+  expect comparators_in(compile(Request.new(step_of(hits)))) == 1
 }
 
 test "a bit's set and clear take one comparator, whichever bit it is" {
@@ -195,12 +183,6 @@ test "a bit's set and clear take one comparator, whichever bit it is" {
   expect comparators_in(compile(request)) == 1
 }
 
-fn with_filter(take request: Request, record_only: [Pattern], leave_out: [Pattern]) -> Request {
-  for pattern in record_only { request = request.record_only(pattern) }
-  for pattern in leave_out { request = request.leave_out(pattern) }
-  request
-}
-
 // A list that merges into one mask, or a few ragged ranges that do best when they're pooled.
 fn any_patterns(edit rng: Rng, base: u32) -> List<Pattern> {
   if rng.chance(0.5) { return any_list(edit rng, base, Pattern.writes()) }
@@ -210,7 +192,7 @@ fn any_patterns(edit rng: Rng, base: u32) -> List<Pattern> {
 }
 
 fn any_trigger(edit rng: Rng, base: u32) -> Request {
-  sequence(List.filled_by(1 + rng.below(4), _ => on_any(any_patterns(edit rng, base))), [])
+  sequence(List.filled_by(1 + rng.below(4), _ => step_of(any_patterns(edit rng, base))))
 }
 
 test "a trigger and a filter take no more comparators than they do alone, in any order" (
@@ -233,7 +215,7 @@ test "a filter on kinds, or on just what a step watches, takes no comparator" (s
   var rng = random.new(seed)
   base = u32.wrap(rng.next())
   hits = any_patterns(edit rng, base)
-  trigger = any_trigger(edit rng, base).then(on_any(hits))
+  trigger = any_trigger(edit rng, base).then(step_of(hits))
   for request in [
     with_filter(trigger, [Pattern.reads_and_writes()], [Pattern.reads()]),
     with_filter(trigger, hits, []),
@@ -252,7 +234,7 @@ fn setup_writes() -> Pattern { Pattern.writes().in_range(0x4000_000c, 0x4000_003
 
 fn board_reads_then_block_reads() -> List<Step> {
   [
-    on_any(spaced(Pattern.reads(), 0x4000_000c, 0x40, 8)).times(3),
+    step_of(spaced(Pattern.reads(), 0x4000_000c, 0x40, 8)).times(3),
     Step.on(Pattern.reads().in_range(0x4000_0030, 0x4000_0047)).times(3),
   ]
 }
@@ -265,14 +247,14 @@ fn interrupted_night() -> List<Access> {
 
 test "two steps that recount on one range share it" {
   steps = board_reads_then_block_reads().map(step => step.recount_on(setup_writes()))
-  settings = compile(sequence(steps, []))
+  settings = compile(sequence(steps))
   expect comparators_in(settings) <= 7
   expect fed(settings, interrupted_night()).fired_at == 9
 }
 
 test "two steps that recount on one range get their comparators in the order of their lists" {
   steps = board_reads_then_block_reads().map(step => step.recount_on(setup_writes()))
-  settings = compile(sequence(steps, []))
+  settings = compile(sequence(steps))
   expect settings.writes().size == 34
   expect written_to_bank(settings, 0x040) == [1; 7]
   expect written_to_bank(settings, 0x080)
@@ -291,7 +273,7 @@ test "two steps that reset on one range share it, wherever the reset is written"
   settings = compile(
     each(
       sequence(steps, [setup_writes()]),
-      sequence(steps.map(step => step.reset_on(setup_writes())), []),
+      sequence(steps.map(step => step.reset_on(setup_writes()))),
     )
   )
 
@@ -303,7 +285,7 @@ test "two steps that reset on one range share it, wherever the reset is written"
 
 test "two steps that take five and three with the request's reset fit together" {
   reading = Pattern.reads().with_value_in(1, 14)
-  request = Request.new(on_any(spaced(reading, 0x4000_0014, 0x40, 4)))
+  request = Request.new(step_of(spaced(reading, 0x4000_0014, 0x40, 4)))
     .then(Step.on(Pattern.writes().in_range(0x4000_0044, 0x4000_0073)))
     .reset_on(Pattern.writes().in_range(0x4000_0040, 0x4000_005f))
   night = [
