@@ -1,4 +1,4 @@
-import random { Rng }
+import /tests/register_dice { RegisterDice }
 import ./bus { Access, Kind, all_bits }
 import ./compiler { place }
 import ./drawn { Cells }
@@ -59,60 +59,8 @@ test "an alternative with a test of its own doesn't break up a list" {
   expect needed(step.or_on(letter(0x11).with_bits(1, mask: 1))) == 3
 }
 
-// Draws lists of patterns on 64 neighboring registers, so that they cut into each other.
-type Dice { rng: Rng, base: u32 }
-
-fn Dice.new(seed: u64) -> Dice {
-  var rng = random.new(seed)
-  base = u32.wrap(rng.next()) & ~u32(0xff)
-  Dice { rng, base }
-}
-
-fn Dice.accesses(edit self) -> Pattern {
-  [Pattern.writes(), Pattern.writes(), Pattern.reads(), Pattern.accesses()][@rng.below(4)]
-}
-
-// These merge into one mask, unless they're pooled with a range that has some of them.
-fn Dice.spaced(edit self) -> List<Pattern> {
-  (accesses, count) = (@accesses(), 4 << @rng.below(3))
-  first = @base + 4 * u32(@rng.below(64 / count))
-  List.filled_by(count, n => accesses.at(first + u32(256 / count * n)))
-}
-
-// Its ends are on multiples of the grain, so a coarse one takes few comparators.
-fn Dice.range(edit self, grain: u32) -> Pattern {
-  (a, b) = (u32(@rng.below(256 / grain)), u32(@rng.below(256 / grain)))
-  @accesses().in_range(@base + grain * min(a, b), @base + grain * max(a, b) + (grain - 1))
-}
-
-fn Dice.list(edit self) -> List<Pattern> {
-  match @rng.below(5) {
-    0 | 1 => @spaced()
-    2 | 3 => [@range(4)]
-    else => [@range(16).with_value_in(1, 14), @range(16).with_bits(4, mask: 6)]
-  }
-}
-
-// One of the lists, forward or backward, or else no pattern.
-fn Dice.perhaps(edit self, lists: [List<Pattern>]) -> List<Pattern> {
-  list = lists[@rng.below(lists.size)]
-  match @rng.below(4) {
-    0 => list
-    1 => list.reversed()
-    else => []
-  }
-}
-
-// Each list but the last is a step's hits, and any of them may come again anywhere.
-fn Dice.trigger(edit self, lists: [List<Pattern>]) -> Request {
-  steps = lists[..lists.size - 1].map(hits => step_of(hits, @perhaps(lists), @perhaps(lists)))
-  sequence(steps, @perhaps(lists))
-}
-
-fn Dice.lists(edit self) -> List<List<Pattern>> { List.filled_by(2 + @rng.below(3), _ => @list()) }
-
 test "a request takes no more than its different lists of patterns do alone" (seed: u64) {
-  var dice = Dice(seed)
+  var dice = RegisterDice(seed)
   for _ in 0..10 {
     lists = dice.lists()
     trigger = dice.trigger(lists)
@@ -126,7 +74,7 @@ test "a request takes no more than its different lists of patterns do alone" (se
 // A coarse reset often hides a ragged edge of one step, which then has to be pooled with it, while
 // a list of registers does best alone.
 test "a trigger takes no more than its steps do apart, each with the request's resets" (seed: u64) {
-  var dice = Dice(seed)
+  var dice = RegisterDice(seed)
   for _ in 0..5 {
     resets = if dice.rng.chance(0.8) { [dice.range(64)] } else { dice.list() }
     var steps: List<Step> = [step_of(dice.spaced()), step_of([dice.range(1)])]
@@ -147,7 +95,7 @@ test "a trigger takes no more than its steps do apart, each with the request's r
 }
 
 test "patterns that match nothing change no comparator, wherever they are" (seed: u64) {
-  var cells = Cells(seed), dice = Dice(seed)
+  var cells = Cells(seed), dice = RegisterDice(seed)
   accesses = cells.every_sort_of_access()
   strays = List
     .filled_by(20, _ => cells.pattern(2 + cells.rng.below(5)))

@@ -132,21 +132,21 @@ fn Story.request(self) -> Request {
 
 // Draws words from eight neighboring cells, so that patterns overlap and accesses hit them. The
 // cells are of any size, and may be at either end of the 32-bit space.
-type Dice { rng: Rng, base: u32, cell: u32 }
+type StoryDice { rng: Rng, base: u32, cell: u32 }
 
-fn Dice.new(seed: u64) -> Dice {
+fn StoryDice.new(seed: u64) -> StoryDice {
   var rng = random.new(seed)
   cell = u32(1) << (if rng.chance(0.5) { 0 } else { rng.below(29) })
   bases = [0, all_ones, u32.wrap(rng.next())]
   base = bases[rng.below(3)] & ~(cell * 8 - 1)
-  Dice { rng, base, cell }
+  StoryDice { rng, base, cell }
 }
 
 const all_ones: u32 = 0xffff_ffff
 
-fn Dice.cell_start(edit self) -> u32 { @base + @cell * u32(@rng.below(8)) }
+fn StoryDice.cell_start(edit self) -> u32 { @base + @cell * u32(@rng.below(8)) }
 
-fn Dice.word(edit self) -> u32 {
+fn StoryDice.word(edit self) -> u32 {
   start = @cell_start()
   match @rng.below(8) {
     0 => start -% 1
@@ -156,7 +156,7 @@ fn Dice.word(edit self) -> u32 {
   }
 }
 
-fn Dice.clause(edit self) -> Clause {
+fn StoryDice.clause(edit self) -> Clause {
   (a, b) = (@cell_start(), @cell_start())
   (low, high) = (min(a, b), max(a, b) + (@cell - 1))
   mask = @cell * u32(@rng.below(8))
@@ -175,7 +175,7 @@ fn Dice.clause(edit self) -> Clause {
   clauses[@rng.below(clauses.size)]
 }
 
-fn Dice.events(edit self, count: Int, clause_count: Int) -> List<Event> {
+fn StoryDice.events(edit self, count: Int, clause_count: Int) -> List<Event> {
   var events = List<Event>()
   for _ in 0..count {
     var event = Event { kinds: Kinds.all[@rng.below(5)], clauses: [] }
@@ -187,12 +187,12 @@ fn Dice.events(edit self, count: Int, clause_count: Int) -> List<Event> {
 }
 
 // Most steps have none, or few stories would ever end.
-fn Dice.interruptions(edit self) -> List<Event> {
+fn StoryDice.interruptions(edit self) -> List<Event> {
   count = Int(@rng.chance(0.25))
   @events(count, 2)
 }
 
-fn Dice.story(edit self) -> Story {
+fn StoryDice.story(edit self) -> Story {
   var story = Story { waits: [], resets: @interruptions() }
   for _ in 0..1 + @rng.below(4) {
     (count, clause_count, times) = (1 + @rng.below(2), @rng.below(3), u32(1 + @rng.below(6)))
@@ -203,7 +203,7 @@ fn Dice.story(edit self) -> Story {
   story
 }
 
-fn Dice.activity(edit self) -> List<Access> {
+fn StoryDice.activity(edit self) -> List<Access> {
   var activity = List<Access>()
   for _ in 0..400 {
     activity.push(Access { kind: Kind.all[@rng.below(3)], address: @word(), value: @word() })
@@ -214,7 +214,7 @@ fn Dice.activity(edit self) -> List<Access> {
 
 // All that a clause can tell of a word is which cell its bits name, and whether it's that cell's
 // start, elsewhere in the cell, or outside all eight. So these stand for every access.
-fn Dice.every_sort_of_access(self) -> List<Access> {
+fn StoryDice.every_sort_of_access(self) -> List<Access> {
   starts = List.filled_by(8, n => @base + @cell * u32(n))
   words = starts.flat_map(start => [start, start + (@cell - 1), start ^ 0x8000_0000])
   words.flat_map(address => {
@@ -225,7 +225,7 @@ fn Dice.every_sort_of_access(self) -> List<Access> {
 type Ending = refused | quiet | fired
 
 fn compare(seed: u64) -> Ending {
-  var dice = Dice(seed)
+  var dice = StoryDice(seed)
   story = dice.story()
   activity = dice.activity()
   kept_after = dice.rng.below(256)
@@ -263,7 +263,7 @@ test "most of the generated requests fit, and most of those fire" {
 
 // Broad resets and recounts often cover all of a step's hits, and sometimes only between them. The
 // steps are drawn from a few events, so that most stories fit.
-fn Dice.crowded_story(edit self) -> Story {
+fn StoryDice.crowded_story(edit self) -> Story {
   pool = @events(2, 2) + @events(5, 1)
   var story = Story { waits: [], resets: @some_of(pool, 0, 1) }
   for _ in 0..1 + @rng.below(4) {
@@ -278,7 +278,7 @@ fn Dice.crowded_story(edit self) -> Story {
   story
 }
 
-fn Dice.some_of(edit self, pool: [Event], fewest: Int, most: Int) -> List<Event> {
+fn StoryDice.some_of(edit self, pool: [Event], fewest: Int, most: Int) -> List<Event> {
   count = fewest + @rng.below(most - fewest + 1)
   List.filled_by(count, _ => pool[@rng.below(pool.size)])
 }
@@ -286,7 +286,7 @@ fn Dice.some_of(edit self, pool: [Event], fewest: Int, most: Int) -> List<Event>
 type Verdict = too_large | first_step_stuck | later_step_stuck | can_fire
 
 fn judge(seed: u64) -> Verdict {
-  var dice = Dice(seed)
+  var dice = StoryDice(seed)
   story = dice.crowded_story()
   request = story.request()
   placement = place(request) catch refusal {
@@ -341,7 +341,7 @@ fn Filter.added_to(self, take request: Request) -> Request {
   request
 }
 
-fn Dice.filter(edit self) -> Filter {
+fn StoryDice.filter(edit self) -> Filter {
   pool = @events(1, 0) + @events(2, 1) + @events(1, 2)
   Filter {
     record_only: @some_of(pool, 0, 2),
@@ -353,7 +353,7 @@ fn Dice.filter(edit self) -> Filter {
 type Recording = no_settings | records_nothing | no_trigger | has_room | overflows
 
 fn compare_filtered(seed: u64) -> Recording {
-  var dice = Dice(seed)
+  var dice = StoryDice(seed)
   (story, filter, kept_after) = (dice.story(), dice.filter(), dice.rng.below(256))
   request = filter.added_to(story.request().keep_after(u32(kept_after)))
   can_pass = dice.every_sort_of_access().any(access => filter.passes(access))
@@ -420,7 +420,7 @@ type Phase = watching | recording | stopped
 
 // Returns the phase at each re-arm that was followed by a trigger.
 fn compare_rearmed(seed: u64) -> List<Phase> {
-  var dice = Dice(seed)
+  var dice = StoryDice(seed)
   (story, kept_after) = (dice.story(), dice.rng.below(if dice.rng.chance(0.3) { 3 } else { 256 }))
   no_filter = Filter { record_only: [], leave_out: [], ends_at_trigger: false }
   filter = if dice.rng.chance(0.3) { no_filter } else { dice.filter() }
