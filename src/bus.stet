@@ -6,7 +6,7 @@ pub type Kind = read | write | fetch
 pub data Access { kind: Kind, address: u32, value: u32 }
 
 // The two sets of bus lines that can be compared with something.
-internal type Lines = address | data
+pub type Lines = address | data
 
 // The position of a bit in a word.
 internal type Bit = Int where 0 <= it < 32

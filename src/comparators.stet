@@ -14,8 +14,8 @@ import ./request { Request }
 import ./settings { Comparator, comparator_count }
 
 // The list may be longer than the unit has room for. A filter adds nothing to it if the trigger's
-// own comparators can tell what passes.
-internal fn comparators_for(request: Request) -> List<Comparator> {
+// own comparators can tell what passes. It's `pub` for the tests of sharing.
+pub fn comparators_for(request: Request) -> List<Comparator> {
   together = search(request)
   if not request.has_filter() { return together }
 

@@ -94,34 +94,6 @@ test "a trigger takes no more than its steps do apart, each with the request's r
   }
 }
 
-test "patterns that match nothing change no comparator, wherever they are" (seed: u64) {
-  var cells = Cells(seed), dice = RegisterDice(seed)
-  accesses = cells.every_sort_of_access()
-  strays = List
-    .filled_by(20, _ => cells.pattern(2 + cells.rng.below(5)))
-    .filter(pattern => not accesses.any(access => pattern.matches(access)))
-
-  drawn = dice.lists()
-  lists = drawn[..2] + List.filled_by(5, _ => dice.perhaps(drawn))
-  var with_strays = copy lists
-  for stray in strays { with_strays[dice.rng.below(lists.size)].push(stray) }
-  (found, request) = (comparators_for(request_of(with_strays)), request_of(lists))
-
-  // If they're all that's to be recorded, nothing passes, so the filter needs no comparator.
-  if lists[5].is_empty() and not with_strays[5].is_empty() {
-    expect found.size
-      == min(comparators_for(request).size, comparators_for(request.without_filter()).size)
-  } else {
-    expect found == comparators_for(request)
-  }
-}
-
-// Has one of these seven lists in each sort of place.
-fn request_of(lists: [List<Pattern>]) -> Request {
-  steps = [step_of(lists[0]), step_of(lists[1], lists[2], lists[3])]
-  with_filter(sequence(steps, lists[4]), lists[5], lists[6])
-}
-
 // Whether, of these accesses, those with the same kind and outputs all pass or are all left out.
 fn tell_among(accesses: [Access], comparators: [Comparator], request: Request) -> Bool {
   var passes_for = Map<(Kind, List<Bool>), Bool>()

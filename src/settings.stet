@@ -58,11 +58,9 @@ const counter_shift = 8
 const counted_bit: u32 = 0x200
 const fire_bit: u32 = 0x1000
 
-internal data Comparator { lines: Lines, mask: u32, value: u32 }
+pub data Comparator { lines: Lines, mask: u32, value: u32 }
 
-internal fn Comparator.matches(self, access: Access) -> Bool {
-  (access.on(@lines) & @mask) == @value
-}
+pub fn Comparator.matches(self, access: Access) -> Bool { (access.on(@lines) & @mask) == @value }
 
 // A state is left on its last hit, which is its first if it has no counter. Then the unit fires,
 // or else it goes to `next`.

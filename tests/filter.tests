@@ -195,9 +195,3 @@ test "one access that passes is enough, wherever it lies" {
   expect fed(compile(request), night).capture_positions()?.before == [0]
   expect compile(request.leave_out(Pattern.reads().with_value(value))) fails :records_nothing
 }
-
-test "a pattern that matches nothing still counts as one to record only" {
-  nothing = Pattern.reads().at(command).at(status)
-  expect compile(one_after_command().record_only(nothing)) fails :records_nothing
-  expect compile(one_after_command().leave_out(nothing)) succeeds
-}

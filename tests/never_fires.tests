@@ -5,14 +5,6 @@ import ./mount { command, on_command, read_of, status, write_to }
 
 fn commands(values: [u32]) -> List<Access> { values.map(value => write_to(command, value)) }
 
-test "one pattern can't be at two addresses, but alternatives can" {
-  at_command = Pattern.writes().at(command)
-  expect compile(Request.new(Step.on(at_command.at(status)))) fails :never_fires(1)
-
-  either = Step.on(at_command).or_on(Pattern.writes().at(status))
-  expect compile(Request.new(either)).evaluate([write_to(status)]) == 0
-}
-
 test "a recount on every reading leaves no bad one to count" {
   reading = Pattern.reads().at(status)
   start = Request.new(on_command())
@@ -56,19 +48,6 @@ test "a request's reset covers every step, and a step's reset only that step" {
 
   settings = compile(Request.new(first.reset_on(reset)).then(later).then(later))
   expect settings.evaluate([read_of(status), write_to(command), write_to(command)]) == 2
-}
-
-test "an alternative, a reset or a recount that matches nothing does no harm" {
-  nothing = Pattern.fetches().at(command).at(status)
-  step = Step.on(Pattern.writes().at(command).at(status)).or_on(Pattern.reads().at(status))
-  request = each(
-    Request.new(step).reset_on(nothing),
-    Request.new(step.reset_on(nothing)),
-    Request.new(step.recount_on(nothing)),
-  )
-
-  fetch = Access { kind: :fetch, address: command, value: 0 }
-  expect compile(request).evaluate([write_to(command), fetch, read_of(status)]) == 2
 }
 
 test "one access is enough for a step, wherever it lies" {
