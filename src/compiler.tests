@@ -104,13 +104,6 @@ test "any request is either placed or refused" (request: Request, accesses: List
   expect placement.settings.evaluate(accesses) == request.evaluate(accesses)
 }
 
-test "a long list of registers shares one comparator" {
-  var step = Step.on(Pattern.writes().at(0x4000))
-  for n in u32(1)..64 { step = step.or_on(Pattern.writes().at(0x4000 + 4 * n)) }
-  settings = compile(Request(step))
-  expect settings.comparator(0)?.mask == 0xffff_ff03 and settings.comparator(1) is none
-}
-
 test "a refusal names the first of states, counters, comparators, buffer and a stuck step" {
   (is_long, has_odd_counts) = (each(false, true), each(false, true))
   (is_ragged, keeps_much, is_stuck) = (each(false, true), each(false, true), each(false, true))
@@ -138,24 +131,4 @@ test "a refusal names the first of states, counters, comparators, buffer and a s
   } else {
     expect compile(request) succeeds
   }
-}
-
-// The register at this offset of each of four axes, which one comparator can watch.
-fn on_any_axis(offset: u32) -> Step {
-  var step = Step.on(Pattern.writes().at(0x4000 + offset))
-  for axis in u32(1)..4 {
-    step = step.or_on(Pattern.writes().at(0x4000 + 0x100 * axis + offset))
-  }
-
-  step
-}
-
-test "three registers on any axis, and then each of them on one axis, fit" {
-  offsets: List<u32> = [0x0, 0x8, 0x10]
-  on_first_axis = offsets.map(offset => Step.on(Pattern.writes().at(0x4000 + offset)))
-  settings = compile(sequence(offsets.map(offset => on_any_axis(offset)) + on_first_axis))
-
-  addresses: List<u32> = [0x4300, 0x4108, 0x4010, 0x4000, 0x4008, 0x4210, 0x4010]
-  expect settings.evaluate(addresses.map(address => Access { kind: :write, address, value: 0 }))
-    == 6
 }

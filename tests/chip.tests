@@ -110,7 +110,7 @@ fn Chip.action_code(self, access: Access) -> Int {
   @field(0x200 + 192 * @state + 64 * kind_number(access) + 4 * (outputs / 16), low + 1, low)
 }
 
-fn Chip.is_skipped(self, access: Access) -> Bool {
+pub fn Chip.is_skipped(self, access: Access) -> Bool {
   outputs = @outputs(access)
   @field(0x100 + 32 * kind_number(access) + 4 * (outputs / 32), outputs % 32, outputs % 32) == 1
 }

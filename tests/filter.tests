@@ -1,10 +1,9 @@
 // Requests that choose which accesses the buffer records.
 
 import tracetrigger { Access, Pattern, Positions, Refusal, Request, Settings, Step, Unit, compile }
-import /src/requests { step_of, with_filter }
 import ./mount {
-  command, comparators_in, fed, fetch, from_to, on_command, one_after_command, read_of, servo_night,
-  status, three_bad_readings, torque, write_to,
+  command, comparators_in, fed, fetch, from_to, on_command, on_writes_to, one_after_command,
+  read_of, servo_night, spread, status, three_bad_readings, torque, write_to,
 }
 
 test "without its fetches, the buffer holds 128 ticks of a servo loop" {
@@ -128,25 +127,6 @@ test "the listing names the filter's registers" {
     0x020  0x00001000  STATE[0]
 
     """
-}
-
-fn spread(first: u32, last: u32) -> List<u32> {
-  from_to(first, last).map(n => 0x1111_1111 * u32(n))
-}
-
-fn on_writes_to(addresses: [u32]) -> Request {
-  Request.new(step_of(addresses.map(address => Pattern.writes().at(address))))
-}
-
-fn recording_reads(request: Request, addresses: [u32]) -> Request {
-  with_filter(request, addresses.map(address => Pattern.reads().at(address)), [])
-}
-
-test "the filter shares the trigger's comparators, and a refusal gives the count without it" {
-  trigger = on_writes_to(spread(1, 5))
-  expect comparators_in(compile(recording_reads(trigger, spread(1, 5)))) == 5
-  expect comparators_in(compile(recording_reads(trigger, spread(6, 8)))) == 8
-  expect compile(recording_reads(trigger, spread(6, 9))) fails :comparators_with_filter(9, 5)
 }
 
 expect "{Refusal.comparators_with_filter(9, 5)}"

@@ -1,6 +1,7 @@
 // The mount controller's accesses, and the requests on them, that several files of tests use.
 
 import tracetrigger { Access, Pattern, Request, Settings, Step, Unit }
+import /src/requests { step_of }
 
 pub const command: u32 = 0x4000_0000
 pub const status: u32 = 0x4000_0104
@@ -47,4 +48,20 @@ pub fn three_bad_readings() -> Request {
   reading = Pattern.reads().at(status)
   step = Step.on(reading.with_bits(4, mask: 4)).times(3).recount_on(reading.with_bits(0, mask: 4))
   Request.new(step).keep_after(2)
+}
+
+// The same register of several boards.
+pub fn spaced(accesses: Pattern, first: u32, stride: u32, count: Int) -> List<Pattern> {
+  List.filled_by(count, n => accesses.at(first + stride * u32(n)))
+}
+
+pub fn setup_writes() -> Pattern { Pattern.writes().in_range(0x4000_000c, 0x4000_0033) }
+
+// Addresses that are too unlike to share a comparator.
+pub fn spread(first: u32, last: u32) -> List<u32> {
+  from_to(first, last).map(n => 0x1111_1111 * u32(n))
+}
+
+pub fn on_writes_to(addresses: [u32]) -> Request {
+  Request.new(step_of(addresses.map(address => Pattern.writes().at(address))))
 }
