@@ -17,12 +17,9 @@
 
 ## Other rules
 - A reset is a bus access that the crew names. For the controller's reset line, they can name the fetch of its reset vector.
-- The access that resets isn't counted, even by the first step, and the one that finishes a step is never also a hit of the next.
 - A pattern that matches nothing gets a request refused only if it leaves a step with no hit, or "record only" with nothing to record.
 - A request that would fit only if restated may be refused, so long as the refusal says what its number counts. Nine steps on one address are refused for states, though `times(9)` fits.
 - A refusal names counters only if more counters would make the counts fit. Otherwise it names states.
 - A request has a filter if it has a "record only" or a "leave out" pattern, even one that leaves out nothing. Asking for the filter to end at the trigger doesn't give it one.
-- A request with a filter that's refused for comparators is also told what it takes with no filter, even if that's too many as well.
-- A filter that no access at all could pass is refused, even if it ends at the trigger.
 - If the night ends before the unit stops, the capture has what was recorded so far.
 - The crew won't list thousands of addresses, so there's no call for an address mask, and no limit on a list's length.
