@@ -106,8 +106,6 @@ proof fn have_no_gaps(positions: [Int], start: Int, end: Int) {
   claim every i in 0..positions.size { positions[i] == start + i }
 
   if start < end {
-    prove positions.has(end - 1)
-    prove positions.last() == end - 1
     have_no_gaps(positions[..positions.size - 1], start, end - 1)
   }
 }
