@@ -4,9 +4,9 @@ import tracetrigger { Access, Capture, Positions, Settings, Unit, compile }
 import /tests/chip { Chip }
 import ./story_dice { StoryDice }
 
-type Recording = no_settings | records_nothing | no_trigger | has_room | overflows
+type Fullness = no_settings | records_nothing | no_trigger | has_room | overflows
 
-fn compare_filtered(seed: u64) -> Recording {
+fn compare_filtered(seed: u64) -> Fullness {
   var dice = StoryDice(seed)
   (story, filter, kept_after) = (dice.story(), dice.filter(), dice.rng.below(256))
   request = filter.added_to(story.request().keep_after(u32(kept_after)))
